@@ -1,0 +1,15 @@
+# Notes
+## Open questions
+- **What if a server wants to finish while a forwarded caller waits for it?** That call has been touched, so it can't be withdrawn. The server may not finish, and its offer to end doesn't count, until it has served the call or forwarded it again. (Ada would raise an error in the caller.) For the same reason there's no requeue that keeps the deadline running.
+- **Do grandchildren count in a shutdown?** The spec's last rule names only children, but it also says "once nobody could call again". So a group waits for every descendant of the parent.
+- **May a task call a server from outside that server's family?** It may, but it doesn't keep the server from ending. Its call is then turned away untouched.
+- **What is a script?** A value that the importing program builds. There's no text format.
+
+## Rules that must always hold
+1. A timed call is either withdrawn untouched or served to completion.
+2. Callers at one entry are accepted in the order that they arrived there.
+3. A caller is accepted only while the entry's condition holds.
+4. Servers end together only when their parent has finished and all its other children are finished or offering to.
+5. Every meeting, timeout and shutdown is reported exactly once, and a value goes back only to the caller that sent it.
+6. The kernel takes no more memory once it has been made.
+7. A request that's refused changes nothing.
