@@ -1,0 +1,111 @@
+// How a caller and a server find each other, and how they part.
+
+part of rendezvous
+
+// One alternative of a select: an entry, and whether its condition holds.
+pub data Arm { entry: Entry, is_open: Bool }
+
+pub fn Entry.when(self, condition: Bool) -> Arm { Arm { entry: self, is_open: condition } }
+
+pub fn Entry.open(self) -> Arm { @when(true) }
+
+// Calls an entry. The value comes back in the caller's next event.
+pub fn Kernel.call(edit self, caller: Task, entry: Entry, take value: Value) fails Refusal {
+  slot = @running_slot(caller)
+  @tasks[slot].value = value
+  if @is_accepting(entry.slot) { @meet(slot, entry.slot) } else { @enqueue(slot, entry.slot) }
+}
+
+// Accepts one call at an open arm, or else waits for one. If several open arms have callers, it
+// takes the one who arrived first, so a busy entry can't starve another.
+pub fn Kernel.select(edit self, server: Task, arms: [Arm]) fails Refusal {
+  slot = @running_slot(server)
+  if not arms.all(arm => @belongs_to(arm.entry, slot)) { fail :not_own_entry }
+  if not arms.any(arm => arm.is_open) { fail :no_open_entry }
+
+  if @earliest_caller(arms) is some(caller) {
+    @dequeue(caller)
+    @meet(caller, @tasks[caller].called)
+    return
+  }
+
+  @wait_for_caller(slot, arms)
+}
+
+// The value of the call that a server is serving, which it can read and change in place.
+pub fn Kernel.value(self, server: Task) -> edit Value fails Refusal {
+  caller = @guest_of(server)
+  edit value = @tasks[caller].value else panic("a caller holds a value")
+  value
+}
+
+// Ends the server's innermost meeting, and completes that call. The server goes on running.
+pub fn Kernel.reply(edit self, server: Task) fails Refusal {
+  caller = @guest_of(server)
+  @part_with(server.slot, caller)
+  @wake(caller, :served)
+}
+
+// How many callers are waiting to be accepted at an entry.
+pub fn Kernel.waiting_at(self, entry: Entry) -> Int { @entries[entry.slot].callers.size }
+
+fn Kernel.belongs_to(self, entry: Entry, server: Slot) -> Bool {
+  @entries[entry.slot].server == server
+}
+
+fn Kernel.guest_of(self, server: Task) -> Slot {
+  @tasks[@running_slot(server)].guest else fail Refusal.no_meeting
+}
+
+fn Kernel.earliest_caller(self, arms: [Arm]) -> Slot? {
+  var earliest: Slot? = none
+  for arm in arms {
+    if not arm.is_open { continue }
+    caller = @entries[arm.entry.slot].callers.first() else continue
+    if earliest is some(other) and @tasks[other].ticket <= @tasks[caller].ticket { continue }
+    earliest = caller
+  }
+
+  earliest
+}
+
+fn Kernel.wait_for_caller(edit self, server: Slot, arms: [Arm]) {
+  ticket = @new_serial()
+  for arm in arms {
+    if arm.is_open { @entries[arm.entry.slot].opened_by = ticket }
+  }
+
+  @tasks[server].ticket = ticket
+  @tasks[server].state = :selecting
+}
+
+// Whether the entry's server is waiting with it open. If so, nobody is queued there, so a newcomer
+// who is accepted at once jumps no queue.
+fn Kernel.is_accepting(self, entry: Slot) -> Bool {
+  server = @tasks[@entries[entry].server]
+  server.state is :selecting and server.ticket == @entries[entry].opened_by
+}
+
+fn Kernel.enqueue(edit self, caller: Slot, entry: Slot) {
+  @tasks[caller].ticket = @new_serial()
+  @tasks[caller].called = entry
+  @tasks[caller].state = :queued
+  @queue_links.push(edit @entries[entry].callers, caller)
+}
+
+fn Kernel.dequeue(edit self, caller: Slot) {
+  @queue_links.remove(edit @entries[@tasks[caller].called].callers, caller)
+}
+
+fn Kernel.meet(edit self, caller: Slot, entry: Slot) {
+  server = @entries[entry].server
+  @tasks[caller].called = entry
+  @tasks[caller].state = :being_served
+  @tasks[caller].outer_guest = @tasks[server].guest
+  @tasks[server].guest = caller
+  @wake(server, :met)
+}
+
+fn Kernel.part_with(edit self, server: Slot, caller: Slot) {
+  @tasks[server].guest = @tasks[caller].outer_guest
+}

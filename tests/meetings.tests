@@ -1,0 +1,80 @@
+import rendezvous { Kernel }
+import ./shop { Shop, events, open_shop }
+
+test "a caller and a server meet, whichever comes first" {
+  var kernel = Kernel<Text>(4, 2)
+  Shop { clerk, buy, ann, .. } = open_shop(edit kernel)
+  if each(true, false) {
+    kernel.call(ann, buy, "tea")
+    expect events(edit kernel) == []
+    kernel.select(clerk, [buy.open()])
+  } else {
+    kernel.select(clerk, [buy.open()])
+    expect events(edit kernel) == []
+    kernel.call(ann, buy, "tea")
+  }
+
+  expect events(edit kernel) == [(clerk, :met(buy, ann))]
+  kernel.value(clerk) += ", wrapped"
+  kernel.reply(clerk)
+  expect events(edit kernel) == [(ann, :served("tea, wrapped"))]
+}
+
+test "callers are accepted in the order of their arrival, across the open entries" {
+  var kernel = Kernel<Text>(4, 2)
+  Shop { clerk, buy, sell, ann, bob, cat } = open_shop(edit kernel)
+  arrivals = [(cat, each(buy, sell)), (ann, each(buy, sell)), (bob, each(buy, sell))]
+  for (caller, entry) in arrivals { kernel.call(caller, entry, "") }
+  for (caller, entry) in arrivals {
+    kernel.select(clerk, [buy.open(), sell.open()])
+    expect events(edit kernel) == [(clerk, :met(entry, caller))]
+    kernel.reply(clerk)
+    expect events(edit kernel) == [(caller, :served(""))]
+  }
+}
+
+test "nobody is accepted at a closed entry, even if it was open in the select before" {
+  var kernel = Kernel<Text>(4, 2)
+  Shop { clerk, buy, sell, ann, bob, cat } = open_shop(edit kernel)
+  kernel.select(clerk, [buy.open(), sell.open()])
+  kernel.call(ann, sell, "")
+  kernel.call(bob, buy, "")
+  expect events(edit kernel) == [(clerk, :met(sell, ann))]
+
+  kernel.select(clerk, [buy.when(false), sell.open()])
+  kernel.call(cat, buy, "")
+  expect events(edit kernel) == []
+  expect kernel.waiting_at(buy) == 2
+}
+
+test "meetings nest, and the innermost ends first" {
+  var kernel = Kernel<Text>(4, 2)
+  Shop { clerk, buy, sell, ann, bob, .. } = open_shop(edit kernel)
+  kernel.call(ann, buy, "coin")
+  kernel.call(bob, sell, "tea")
+  for entry in [buy, sell] {
+    kernel.select(clerk, [entry.open()])
+    _ = kernel.next()
+  }
+
+  goods = replace(edit kernel.value(clerk), "receipt")
+  kernel.reply(clerk)
+  expect kernel.value(clerk) == "coin"
+  kernel.value(clerk) = goods
+  kernel.reply(clerk)
+  expect events(edit kernel) == [(bob, :served("receipt")), (ann, :served("tea"))]
+}
+
+test "a request that makes no sense is refused" {
+  var kernel = Kernel<Text>(4, 2)
+  Shop { clerk, buy, ann, bob, .. } = open_shop(edit kernel)
+  expect kernel.spawn() fails :too_many_tasks
+  expect kernel.add_entry(clerk) fails :too_many_entries
+  expect kernel.select(bob, [buy.when(each(true, false))]) fails :not_own_entry
+  expect kernel.select(clerk, [buy.when(false)]) fails :no_open_entry
+  expect kernel.reply(clerk) fails :no_meeting
+
+  kernel.call(ann, buy, "tea")
+  expect kernel.value(clerk) fails :no_meeting
+  expect kernel.call(ann, buy, "more tea") fails :not_running
+}
