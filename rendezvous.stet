@@ -6,9 +6,10 @@
 
 pub module
 
-part kernel/lifetimes, kernel/meetings
+part kernel/lifetimes, kernel/meetings, kernel/deadlines
 
 import ./kernel/chains { Chain, Links, Slot }
+import ./kernel/timers { Timer, Timers }
 
 // A handle belongs to the kernel that made it. No two live tasks share a slot, and each is less
 // than the kernel's max_tasks, so a runtime can index its own tables by it.
@@ -29,15 +30,20 @@ pub type Cause<Value: Owned> =
   | met(entry: Entry, caller: Task)
   // The task's call is complete. This is its value, as the server left it.
   | served(Value)
+  // The task's call wasn't accepted by its deadline. No server has seen the value.
+  | timed_out(Value)
+  // The task's select or sleep has reached its deadline without a caller.
+  | woke
 
 // Why the kernel refused a request. A refusal changes nothing.
-pub table Refusal  | message: Str {
-  too_many_tasks   | "all of the kernel's max_tasks records are in use"
-  too_many_entries | "all of the kernel's max_entries records are in use"
-  not_running      | "the task isn't running"
-  not_own_entry    | "a task can only accept at its own entries"
-  no_open_entry    | "every entry is closed, so the task would wait forever"
-  no_meeting       | "the task isn't serving a call"
+pub table Refusal   | message: Str {
+  too_many_tasks    | "all of the kernel's max_tasks records are in use"
+  too_many_entries  | "all of the kernel's max_entries records are in use"
+  not_running       | "the task isn't running"
+  not_own_entry     | "a task can only accept at its own entries"
+  no_open_entry     | "every entry is closed, so the task would wait forever"
+  no_meeting        | "the task isn't serving a call"
+  time_ran_backward | "the clock can't be set back"
 }
 
 Refusal is Shown {
@@ -45,6 +51,8 @@ Refusal is Shown {
 }
 
 pub type Kernel<Value: Owned> {
+  // The time, in ticks of any length that the runtime likes. It starts at 0.
+  pub readonly now: Int,
   tasks: List<TaskRecord<Value>>,
   entries: List<EntryRecord>,
   // A task is in at most one queue: an entry's callers, `ready` or `vacant_tasks`.
@@ -54,6 +62,7 @@ pub type Kernel<Value: Owned> {
   // An entry is either among its server's entries or in `vacant_entries`.
   entry_links: Links,
   vacant_entries: Chain,
+  timers: Timers,
   last_serial: Int,
 }
 
@@ -80,7 +89,7 @@ type TaskRecord<Value: Owned> {
 type State = vacant | running | queued | being_served | selecting | ready(Wakeup)
 
 // A Cause without its details, which stay in the records until `next` collects them.
-type Wakeup = met | served
+type Wakeup = met | served | timed_out | woke
 
 type EntryRecord {
   serial: Int = no_serial,
@@ -98,6 +107,7 @@ pub fn Kernel.new(max_tasks: u32, max_entries: u32) -> Kernel<Value> {
   vacant_tasks = queue_links.chain_all()
   vacant_entries = entry_links.chain_all()
   Kernel {
+    now: 0,
     tasks: List.filled_by(max_tasks, _ => TaskRecord<Value> {}),
     entries: List.filled(max_entries, EntryRecord {}),
     queue_links,
@@ -105,6 +115,7 @@ pub fn Kernel.new(max_tasks: u32, max_entries: u32) -> Kernel<Value> {
     vacant_tasks,
     entry_links,
     vacant_entries,
+    timers: Timers(max_tasks),
     last_serial: no_serial,
   }
 }
@@ -121,12 +132,15 @@ pub fn Kernel.next(edit self) -> Event<Value>? {
       :met(@entry_at(@tasks[caller].called), @task_at(caller))
     }
     :served => :served(@take_value(slot))
+    :timed_out => :timed_out(@take_value(slot))
+    :woke => :woke
   }
 
   Event { task, cause }
 }
 
 fn Kernel.wake(edit self, slot: Slot, wakeup: Wakeup) {
+  @timers.cancel(slot)
   @tasks[slot].state = :ready(wakeup)
   @queue_links.push(edit @ready, slot)
 }

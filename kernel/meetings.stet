@@ -9,19 +9,35 @@ pub fn Entry.when(self, condition: Bool) -> Arm { Arm { entry: self, is_open: co
 
 pub fn Entry.open(self) -> Arm { @when(true) }
 
+// What a select does if nobody is waiting at an open arm.
+pub type Otherwise =
+  | wait
+  // Waits until this time at most. With the kernel's `now`, it doesn't wait at all.
+  | until(Int)
+
 // Calls an entry. The value comes back in the caller's next event.
-pub fn Kernel.call(edit self, caller: Task, entry: Entry, take value: Value) fails Refusal {
+//
+// The call is withdrawn unless it's accepted before the clock reaches `until`, but once accepted it
+// takes as long as it takes. With the kernel's `now`, only a server that's already waiting gets it.
+pub fn Kernel.call(edit self, caller: Task, entry: Entry, take value: Value, until: Int? = none)
+    fails Refusal {
   slot = @running_slot(caller)
   @tasks[slot].value = value
-  if @is_accepting(entry.slot) { @meet(slot, entry.slot) } else { @enqueue(slot, entry.slot) }
+  if @is_accepting(entry.slot) {
+    @meet(slot, entry.slot)
+  } else {
+    @enqueue(slot, entry.slot)
+    if until is some(deadline) { @set_deadline(slot, deadline) }
+  }
 }
 
 // Accepts one call at an open arm, or else waits for one. If several open arms have callers, it
 // takes the one who arrived first, so a busy entry can't starve another.
-pub fn Kernel.select(edit self, server: Task, arms: [Arm]) fails Refusal {
+pub fn Kernel.select(edit self, server: Task, arms: [Arm], otherwise: Otherwise = :wait)
+    fails Refusal {
   slot = @running_slot(server)
   if not arms.all(arm => @belongs_to(arm.entry, slot)) { fail :not_own_entry }
-  if not arms.any(arm => arm.is_open) { fail :no_open_entry }
+  if otherwise is :wait and not arms.any(arm => arm.is_open) { fail :no_open_entry }
 
   if @earliest_caller(arms) is some(caller) {
     @dequeue(caller)
@@ -30,6 +46,10 @@ pub fn Kernel.select(edit self, server: Task, arms: [Arm]) fails Refusal {
   }
 
   @wait_for_caller(slot, arms)
+  match otherwise {
+    :wait => {}
+    :until(deadline) => @set_deadline(slot, deadline)
+  }
 }
 
 // The value of the call that a server is serving, which it can read and change in place.
@@ -99,6 +119,7 @@ fn Kernel.dequeue(edit self, caller: Slot) {
 
 fn Kernel.meet(edit self, caller: Slot, entry: Slot) {
   server = @entries[entry].server
+  @timers.cancel(caller)
   @tasks[caller].called = entry
   @tasks[caller].state = :being_served
   @tasks[caller].outer_guest = @tasks[server].guest

@@ -1,0 +1,39 @@
+// Time, which is a count of ticks that only moves when the runtime says so.
+
+part of rendezvous
+
+// Moves the clock on, and ends every wait whose deadline it reaches, earliest first.
+pub fn Kernel.advance(edit self, to: Int) fails Refusal {
+  if to < @now { fail :time_ran_backward }
+
+  @now = to
+  while @timers.earliest() is some(timer) and timer.deadline <= to { @expire(timer.task) }
+}
+
+// When `advance` will next have something to do. A runtime with no task to run can sleep till then.
+pub fn Kernel.next_deadline(self) -> Int? { @timers.earliest()?.deadline }
+
+// Stops a task until it gets a `woke` event. It accepts no calls in the meantime.
+pub fn Kernel.sleep(edit self, task: Task, until: Int) fails Refusal {
+  @select(task, [], :until(until))
+}
+
+// Limits a wait that has just begun.
+fn Kernel.set_deadline(edit self, task: Slot, deadline: Int) {
+  if deadline <= @now {
+    @expire(task)
+  } else {
+    @timers.set(Timer { deadline, ticket: @tasks[task].ticket, task })
+  }
+}
+
+fn Kernel.expire(edit self, task: Slot) {
+  match @tasks[task].state {
+    :queued => {
+      @dequeue(task)
+      @wake(task, :timed_out)
+    }
+    :selecting => @wake(task, :woke)
+    else => panic("only a queued caller or a selecting server has a deadline")
+  }
+}
