@@ -66,6 +66,15 @@ pub fn Kernel.reply(edit self, server: Task) fails Refusal {
   @wake(caller, :served)
 }
 
+// Ends the server's innermost meeting, and requeues the caller at the back of any entry, of this
+// server or another. The server goes on running. The call has been accepted once, so it has no
+// deadline any more.
+pub fn Kernel.forward(edit self, server: Task, entry: Entry) fails Refusal {
+  caller = @guest_of(server)
+  @part_with(server.slot, caller)
+  if @is_accepting(entry.slot) { @meet(caller, entry.slot) } else { @enqueue(caller, entry.slot) }
+}
+
 // How many callers are waiting to be accepted at an entry.
 pub fn Kernel.waiting_at(self, entry: Entry) -> Int { @entries[entry.slot].callers.size }
 
