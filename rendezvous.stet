@@ -32,6 +32,8 @@ pub type Cause<Value: Owned> =
   | served(Value)
   // The task's call wasn't accepted by its deadline. No server has seen the value.
   | timed_out(Value)
+  // The server ended without accepting the task's call. No server has seen the value.
+  | turned_away(Value)
   // The task's select or sleep has reached its deadline without a caller.
   | woke
 
@@ -43,6 +45,8 @@ pub table Refusal   | message: Str {
   not_own_entry     | "a task can only accept at its own entries"
   no_open_entry     | "every entry is closed, so the task would wait forever"
   no_meeting        | "the task isn't serving a call"
+  server_has_ended  | "a call can't be forwarded to a server that has ended"
+  owes_reply        | "a task can't finish while it has a call that's half served"
   time_ran_backward | "the clock can't be set back"
 }
 
@@ -66,7 +70,8 @@ pub type Kernel<Value: Owned> {
   last_serial: Int,
 }
 
-// The serial number of a vacant record, which no handle has.
+// Serial numbers are never reused, so a stale handle can't be taken for its slot's next owner. No
+// handle has this one.
 const no_serial = 0
 
 type TaskRecord<Value: Owned> {
@@ -78,18 +83,21 @@ type TaskRecord<Value: Owned> {
   // As a caller. The value stays here for the whole call, which is why no buffer is needed.
   value: Value? = none,
   called: Slot = 0,
+  was_forwarded: Bool = false,
   // The caller that this one's server was already serving when it accepted this one.
   outer_guest: Slot? = none,
 
   // As a server. The guest is the caller in its innermost meeting.
   entries: Chain = Chain(),
   guest: Slot? = none,
+  // How many of the callers that are queued at its entries were forwarded there.
+  forwarded_callers: u32 = 0,
 }
 
 type State = vacant | running | queued | being_served | selecting | ready(Wakeup)
 
 // A Cause without its details, which stay in the records until `next` collects them.
-type Wakeup = met | served | timed_out | woke
+type Wakeup = met | served | timed_out | turned_away | woke
 
 type EntryRecord {
   serial: Int = no_serial,
@@ -133,6 +141,7 @@ pub fn Kernel.next(edit self) -> Event<Value>? {
     }
     :served => :served(@take_value(slot))
     :timed_out => :timed_out(@take_value(slot))
+    :turned_away => :turned_away(@take_value(slot))
     :woke => :woke
   }
 

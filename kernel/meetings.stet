@@ -23,7 +23,10 @@ pub fn Kernel.call(edit self, caller: Task, entry: Entry, take value: Value, unt
     fails Refusal {
   slot = @running_slot(caller)
   @tasks[slot].value = value
-  if @is_accepting(entry.slot) {
+  @tasks[slot].was_forwarded = false
+  if not @is_callable(entry) {
+    @wake(slot, :turned_away)
+  } else if @is_accepting(entry.slot) {
     @meet(slot, entry.slot)
   } else {
     @enqueue(slot, entry.slot)
@@ -71,15 +74,25 @@ pub fn Kernel.reply(edit self, server: Task) fails Refusal {
 // deadline any more.
 pub fn Kernel.forward(edit self, server: Task, entry: Entry) fails Refusal {
   caller = @guest_of(server)
+  if not @is_callable(entry) { fail :server_has_ended }
+
   @part_with(server.slot, caller)
+  @tasks[caller].was_forwarded = true
   if @is_accepting(entry.slot) { @meet(caller, entry.slot) } else { @enqueue(caller, entry.slot) }
 }
 
 // How many callers are waiting to be accepted at an entry.
-pub fn Kernel.waiting_at(self, entry: Entry) -> Int { @entries[entry.slot].callers.size }
+pub fn Kernel.waiting_at(self, entry: Entry) -> Int {
+  if @is_callable(entry) { @entries[entry.slot].callers.size } else { 0 }
+}
+
+// Whether an entry's server has yet to end.
+pub fn Kernel.is_callable(self, entry: Entry) -> Bool {
+  @entries[entry.slot].serial == entry.serial
+}
 
 fn Kernel.belongs_to(self, entry: Entry, server: Slot) -> Bool {
-  @entries[entry.slot].server == server
+  @is_callable(entry) and @entries[entry.slot].server == server
 }
 
 fn Kernel.guest_of(self, server: Task) -> Slot {
@@ -120,10 +133,13 @@ fn Kernel.enqueue(edit self, caller: Slot, entry: Slot) {
   @tasks[caller].called = entry
   @tasks[caller].state = :queued
   @queue_links.push(edit @entries[entry].callers, caller)
+  if @tasks[caller].was_forwarded { @tasks[@entries[entry].server].forwarded_callers += 1 }
 }
 
 fn Kernel.dequeue(edit self, caller: Slot) {
-  @queue_links.remove(edit @entries[@tasks[caller].called].callers, caller)
+  entry = @tasks[caller].called
+  @queue_links.remove(edit @entries[entry].callers, caller)
+  if @tasks[caller].was_forwarded { @tasks[@entries[entry].server].forwarded_callers -= 1 }
 }
 
 fn Kernel.meet(edit self, caller: Slot, entry: Slot) {
