@@ -36,6 +36,9 @@ pub type Cause<Value: Owned> =
   | turned_away(Value)
   // The task's select or sleep has reached its deadline without a caller.
   | woke
+  // The task's offer to end was taken, so it's gone. The events of one parent's servers come in a
+  // row. The parent is gone too, and a new task may already have its slot.
+  | shut_down(parent: Task)
 
 // Why the kernel refused a request. A refusal changes nothing.
 pub table Refusal   | message: Str {
@@ -63,6 +66,7 @@ pub type Kernel<Value: Owned> {
   queue_links: Links,
   ready: Chain,
   vacant_tasks: Chain,
+  sibling_links: Links,
   // An entry is either among its server's entries or in `vacant_entries`.
   entry_links: Links,
   vacant_entries: Chain,
@@ -92,12 +96,28 @@ type TaskRecord<Value: Owned> {
   guest: Slot? = none,
   // How many of the callers that are queued at its entries were forwarded there.
   forwarded_callers: u32 = 0,
+
+  // In its family. A task is quiet if it and all its descendants have finished or offer to end.
+  parent: Task? = none,
+  children: Chain = Chain(),
+  is_quiet: Bool = false,
+  quiet_children: u32 = 0,
 }
 
-type State = vacant | running | queued | being_served | selecting | ready(Wakeup)
+type State =
+  | vacant
+  | running
+  | queued
+  | being_served
+  | selecting
+  // Selecting, with an offer to end.
+  | offering
+  | ready(Wakeup)
+  // It keeps its record until its descendants have ended too.
+  | finished
 
 // A Cause without its details, which stay in the records until `next` collects them.
-type Wakeup = met | served | timed_out | turned_away | woke
+type Wakeup = met | served | timed_out | turned_away | woke | shut_down
 
 type EntryRecord {
   serial: Int = no_serial,
@@ -121,6 +141,7 @@ pub fn Kernel.new(max_tasks: u32, max_entries: u32) -> Kernel<Value> {
     queue_links,
     ready: Chain(),
     vacant_tasks,
+    sibling_links: Links(max_tasks),
     entry_links,
     vacant_entries,
     timers: Timers(max_tasks),
@@ -143,6 +164,11 @@ pub fn Kernel.next(edit self) -> Event<Value>? {
     :timed_out => :timed_out(@take_value(slot))
     :turned_away => :turned_away(@take_value(slot))
     :woke => :woke
+    :shut_down => {
+      parent = @tasks[slot].parent else panic("only a child is shut down")
+      @vacate(slot)
+      :shut_down(parent)
+    }
   }
 
   Event { task, cause }

@@ -2,10 +2,13 @@
 
 part of rendezvous
 
-// Makes a task, which is running from the start.
-pub fn Kernel.spawn(edit self) -> Task fails Refusal {
+// Makes a task, which is running from the start. Its parent has to be running too. A task with no
+// parent is never shut down.
+pub fn Kernel.spawn(edit self, parent: Task? = none) -> Task fails Refusal {
+  if parent is some(task) { _ = @running_slot(task) }
   slot = @queue_links.pop(edit @vacant_tasks) else fail :too_many_tasks
-  @tasks[slot] = TaskRecord { serial: @new_serial(), state: :running }
+  @tasks[slot] = TaskRecord { serial: @new_serial(), state: :running, parent }
+  if parent is some(task) { @sibling_links.push(edit @tasks[task.slot].children, slot) }
   @task_at(slot)
 }
 
@@ -24,10 +27,61 @@ pub fn Kernel.finish(edit self, task: Task) fails Refusal {
   if @tasks[slot].owes_reply() { fail :owes_reply }
 
   @close_entries(slot)
-  @vacate(slot)
+  @tasks[slot].state = :finished
+  @settle(slot)
 }
 
 fn TaskRecord.owes_reply(self) -> Bool { @guest is not none or @forwarded_callers > 0 }
+
+// Whether neither this task nor any of its descendants could make another call by itself.
+fn TaskRecord.has_fallen_quiet(self) -> Bool {
+  @state is :finished | :offering and not @owes_reply() and @quiet_children == @children.size
+}
+
+// Tells a task's ancestors that it has finished or is offering to. Each finished one that this
+// leaves quiet is dissolved. The counts mean that no sibling has to be looked at.
+fn Kernel.settle(edit self, start: Slot) {
+  var slot = start
+  while @tasks[slot].has_fallen_quiet() {
+    parent = @tasks[slot].parent?.slot
+    if @tasks[slot].state is :finished {
+      @shut_down_descendants(slot)
+      if parent is some(above) { @sibling_links.remove(edit @tasks[above].children, slot) }
+      @vacate(slot)
+    } else {
+      @tasks[slot].is_quiet = true
+      if parent is some(above) { @tasks[above].quiet_children += 1 }
+    }
+
+    slot = parent else return
+  }
+}
+
+// Tells a server's ancestors that it has work again.
+fn Kernel.rouse(edit self, server: Slot) {
+  var slot = server
+  while @tasks[slot].is_quiet {
+    @tasks[slot].is_quiet = false
+    slot = @tasks[slot].parent?.slot else return
+    @tasks[slot].quiet_children -= 1
+  }
+}
+
+// Ends a quiet task's descendants, parents before their children. They're all offering to end,
+// since any that had finished were dissolved when they fell quiet.
+fn Kernel.shut_down_descendants(edit self, top: Slot) {
+  // A server that has left its parent's chain lends that link to this one, so no stack is needed.
+  var ended = Chain(), parent = top
+  loop {
+    while @sibling_links.pop(edit @tasks[parent].children) is some(child) {
+      @wake(child, :shut_down)
+      @sibling_links.push(edit ended, child)
+    }
+
+    parent = @sibling_links.pop(edit ended) else return
+    @close_entries(parent)
+  }
+}
 
 fn Kernel.close_entries(edit self, server: Slot) {
   while @entry_links.pop(edit @tasks[server].entries) is some(entry) {

@@ -14,6 +14,8 @@ pub type Otherwise =
   | wait
   // Waits until this time at most. With the kernel's `now`, it doesn't wait at all.
   | until(Int)
+  // Waits, but ends once its parent has finished and nobody else in that family could call.
+  | offer_to_end
 
 // Calls an entry. The value comes back in the caller's next event.
 //
@@ -52,6 +54,10 @@ pub fn Kernel.select(edit self, server: Task, arms: [Arm], otherwise: Otherwise 
   match otherwise {
     :wait => {}
     :until(deadline) => @set_deadline(slot, deadline)
+    :offer_to_end => {
+      @tasks[slot].state = :offering
+      @settle(slot)
+    }
   }
 }
 
@@ -125,7 +131,7 @@ fn Kernel.wait_for_caller(edit self, server: Slot, arms: [Arm]) {
 // who is accepted at once jumps no queue.
 fn Kernel.is_accepting(self, entry: Slot) -> Bool {
   server = @tasks[@entries[entry].server]
-  server.state is :selecting and server.ticket == @entries[entry].opened_by
+  server.state is :selecting | :offering and server.ticket == @entries[entry].opened_by
 }
 
 fn Kernel.enqueue(edit self, caller: Slot, entry: Slot) {
@@ -133,7 +139,11 @@ fn Kernel.enqueue(edit self, caller: Slot, entry: Slot) {
   @tasks[caller].called = entry
   @tasks[caller].state = :queued
   @queue_links.push(edit @entries[entry].callers, caller)
-  if @tasks[caller].was_forwarded { @tasks[@entries[entry].server].forwarded_callers += 1 }
+  if @tasks[caller].was_forwarded {
+    server = @entries[entry].server
+    @tasks[server].forwarded_callers += 1
+    @rouse(server)
+  }
 }
 
 fn Kernel.dequeue(edit self, caller: Slot) {
@@ -149,6 +159,7 @@ fn Kernel.meet(edit self, caller: Slot, entry: Slot) {
   @tasks[caller].state = :being_served
   @tasks[caller].outer_guest = @tasks[server].guest
   @tasks[server].guest = caller
+  @rouse(server)
   @wake(server, :met)
 }
 
