@@ -34,7 +34,7 @@ pub type Cause<Value: Owned> =
   | timed_out(Value)
   // The server ended without accepting the task's call. No server has seen the value.
   | turned_away(Value)
-  // The task's select or sleep has reached its deadline without a caller.
+  // The task's select or sleep has ended without a caller, at its deadline or by `interrupt`.
   | woke
   // The task's offer to end was taken, so it's gone. The events of one parent's servers come in a
   // row. The parent is gone too, and a new task may already have its slot.

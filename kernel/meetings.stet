@@ -61,6 +61,17 @@ pub fn Kernel.select(edit self, server: Task, arms: [Arm], otherwise: Otherwise 
   }
 }
 
+// Ends a select or a sleep early, with a `woke` event, and returns whether the task was in one.
+// A select's conditions stand for as long as it waits, so a runtime that lets one task change what
+// another's conditions read has to interrupt that server, and have it select again.
+pub fn Kernel.interrupt(edit self, server: Task) -> Bool {
+  if @task_at(server.slot) != server or not @tasks[server.slot].is_selecting() { return false }
+
+  @rouse(server.slot)
+  @wake(server.slot, :woke)
+  true
+}
+
 // The value of the call that a server is serving, which it can read and change in place.
 pub fn Kernel.value(self, server: Task) -> edit Value fails Refusal {
   caller = @guest_of(server)
@@ -97,6 +108,8 @@ pub fn Kernel.is_callable(self, entry: Entry) -> Bool {
   @entries[entry.slot].serial == entry.serial
 }
 
+fn TaskRecord.is_selecting(self) -> Bool { @state is :selecting | :offering }
+
 fn Kernel.belongs_to(self, entry: Entry, server: Slot) -> Bool {
   @is_callable(entry) and @entries[entry.slot].server == server
 }
@@ -131,7 +144,7 @@ fn Kernel.wait_for_caller(edit self, server: Slot, arms: [Arm]) {
 // who is accepted at once jumps no queue.
 fn Kernel.is_accepting(self, entry: Slot) -> Bool {
   server = @tasks[@entries[entry].server]
-  server.state is :selecting | :offering and server.ticket == @entries[entry].opened_by
+  server.is_selecting() and server.ticket == @entries[entry].opened_by
 }
 
 fn Kernel.enqueue(edit self, caller: Slot, entry: Slot) {

@@ -78,3 +78,14 @@ test "a request that makes no sense is refused" {
   expect kernel.value(clerk) fails :no_meeting
   expect kernel.call(ann, buy, "more tea") fails :not_running
 }
+
+test "an interrupted server accepts nobody on its old conditions" {
+  var kernel = Kernel<Text>(4, 2)
+  Shop { clerk, buy, ann, .. } = open_shop(edit kernel)
+  kernel.select(clerk, [buy.open()], each(:wait, :until(5), :offer_to_end))
+  expect kernel.interrupt(clerk)
+  kernel.call(ann, buy, "tea")
+  expect not kernel.interrupt(clerk) and not kernel.interrupt(ann)
+  kernel.advance(5)
+  expect events(edit kernel) == [(clerk, :woke)]
+}
