@@ -1,0 +1,91 @@
+// Times the kernel on a few loads, and panics if one gives a wrong answer. The argument is how many
+// tasks there are in a crowd.
+import random
+import rendezvous { Kernel, Task }
+
+// One caller and one server, over and over.
+fn ping_pong(edit kernel: Kernel<Int>, rounds: Int) {
+  server = kernel.spawn()
+  caller = kernel.spawn()
+  entry = kernel.add_entry(server)
+  for round in 0..rounds {
+    kernel.select(server, [entry.open()])
+    kernel.call(caller, entry, round)
+    serve(edit kernel, server, round)
+  }
+
+  kernel.finish(server)
+  kernel.finish(caller)
+}
+
+// A crowd queues with random deadlines. Every other call times out, and the rest are served.
+fn timed_crowd(edit kernel: Kernel<Int>, callers: Int) {
+  var rng = random.new(1)
+  server = kernel.spawn()
+  entry = kernel.add_entry(server)
+  for number in 0..callers {
+    kernel.call(kernel.spawn(), entry, number, until: 1 + rng.below(callers) + number % 2 * callers)
+  }
+
+  kernel.advance(callers)
+  while kernel.next() is some(event) {
+    insist(event.cause is :timed_out(number) and number % 2 == 0)
+  }
+
+  for number in 1..callers by 2 {
+    kernel.select(server, [entry.open()])
+    serve(edit kernel, server, number)
+  }
+}
+
+// A crowd of servers offer to end, either as siblings or as one line of descendants.
+fn shutdown(edit kernel: Kernel<Int>, servers: Int, is_deep: Bool) {
+  top = kernel.spawn()
+  var server = kernel.spawn(top)
+  for _ in 1..servers {
+    next = kernel.spawn(if is_deep { server } else { top })
+    kernel.select(server, [kernel.add_entry(server).open()], :offer_to_end)
+    server = next
+  }
+
+  kernel.finish(top)
+  insist(kernel.next() is none)
+  kernel.select(server, [], :offer_to_end)
+  for _ in 0..servers { insist(kernel.next()?.cause is some(:shut_down(_))) }
+}
+
+fn serve(edit kernel: Kernel<Int>, server: Task, sent: Int) {
+  insist(kernel.next()?.task == server)
+  kernel.value(server) += 1
+  kernel.reply(server)
+  insist(kernel.next()?.cause == :served(sent + 1))
+}
+
+fn insist(is_right: Bool) {
+  if not is_right { panic("the kernel gave a wrong answer") }
+}
+
+fn time<E>(name: Str, size: u32, load: fn(edit Kernel<Int>) fails E) fails E {
+  var kernel = Kernel<Int>(size + 1, size)
+  start = Clock.monotonic()
+  load(edit kernel)
+  nanoseconds = (Clock.monotonic() - start).float_seconds() * 1e9 / F64(size)
+  Console.print("{name}: {nanoseconds.to_fixed(0)} ns each")
+}
+
+fn main() -> u8 {
+  size = match Env.args() {
+    [] => 1_000_000
+    [arg] if arg.to_int() is some(n) and 1 <= n < u32.max_value() => u32(n)
+    else => {
+      Log.line("usage: bench [TASKS]")
+      return 2
+    }
+  }
+
+  time("calls between two tasks", size, (edit kernel) => ping_pong(edit kernel, size))
+  time("timed calls in one crowd", size, (edit kernel) => timed_crowd(edit kernel, size))
+  time("servers in a wide family", size, (edit kernel) => shutdown(edit kernel, size, false))
+  time("servers in a deep family", size, (edit kernel) => shutdown(edit kernel, size, true))
+  0
+}
