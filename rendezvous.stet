@@ -151,6 +151,8 @@ pub fn Kernel.new(max_tasks: u32, max_entries: u32) -> Kernel<Value> {
 
 // Returns the oldest event that hasn't been returned yet, and lets its task run.
 pub fn Kernel.next(edit self) -> Event<Value>? {
+  claim never allocates
+
   slot = try @queue_links.pop(edit @ready)
   task = @task_at(slot)
   :ready(wakeup) = @tasks[slot].state else panic("only ready tasks are in the ready queue")

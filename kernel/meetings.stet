@@ -23,6 +23,9 @@ pub type Otherwise =
 // takes as long as it takes. With the kernel's `now`, only a server that's already waiting gets it.
 pub fn Kernel.call(edit self, caller: Task, entry: Entry, take value: Value, until: Int? = none)
     fails Refusal {
+  claim never allocates
+  claim if fails { identical(self, old self) }
+
   slot = @running_slot(caller)
   @tasks[slot].value = value
   @tasks[slot].was_forwarded = false
@@ -40,6 +43,9 @@ pub fn Kernel.call(edit self, caller: Task, entry: Entry, take value: Value, unt
 // takes the one who arrived first, so a busy entry can't starve another.
 pub fn Kernel.select(edit self, server: Task, arms: [Arm], otherwise: Otherwise = :wait)
     fails Refusal {
+  claim never allocates
+  claim if fails { identical(self, old self) }
+
   slot = @running_slot(server)
   if not arms.all(arm => @belongs_to(arm.entry, slot)) { fail :not_own_entry }
   if otherwise is :wait and not arms.any(arm => arm.is_open) { fail :no_open_entry }
@@ -65,6 +71,8 @@ pub fn Kernel.select(edit self, server: Task, arms: [Arm], otherwise: Otherwise 
 // A select's conditions stand for as long as it waits, so a runtime that lets one task change what
 // another's conditions read has to interrupt that server, and have it select again.
 pub fn Kernel.interrupt(edit self, server: Task) -> Bool {
+  claim never allocates
+
   if @task_at(server.slot) != server or not @tasks[server.slot].is_selecting() { return false }
 
   @rouse(server.slot)
@@ -81,6 +89,9 @@ pub fn Kernel.value(self, server: Task) -> edit Value fails Refusal {
 
 // Ends the server's innermost meeting, and completes that call. The server goes on running.
 pub fn Kernel.reply(edit self, server: Task) fails Refusal {
+  claim never allocates
+  claim if fails { identical(self, old self) }
+
   caller = @guest_of(server)
   @part_with(server.slot, caller)
   @wake(caller, :served)
@@ -90,6 +101,9 @@ pub fn Kernel.reply(edit self, server: Task) fails Refusal {
 // server or another. The server goes on running. The call has been accepted once, so it has no
 // deadline any more.
 pub fn Kernel.forward(edit self, server: Task, entry: Entry) fails Refusal {
+  claim never allocates
+  claim if fails { identical(self, old self) }
+
   caller = @guest_of(server)
   if not @is_callable(entry) { fail :server_has_ended }
 
@@ -118,7 +132,25 @@ fn Kernel.guest_of(self, server: Task) -> Slot {
   @tasks[@running_slot(server)].guest else fail Refusal.no_meeting
 }
 
+spec fn Kernel.first_at(self, entry: Entry) -> Slot? {
+  (try @entries.get(entry.slot)).callers.first()
+}
+
+spec fn Kernel.arrived_before(self, one: Slot, other: Slot) -> Bool {
+  @tasks.get(one) is some(a) and @tasks.get(other) is some(b) and a.ticket < b.ticket
+}
+
 fn Kernel.earliest_caller(self, arms: [Arm]) -> Slot? {
+  claim if result is some(caller) {
+    arms.any(arm => arm.is_open and @first_at(arm.entry) == caller)
+  }
+
+  claim every arm in arms {
+    if arm.is_open and @first_at(arm.entry) is some(other) {
+      result is some(caller) and not @arrived_before(other, caller)
+    }
+  }
+
   var earliest: Slot? = none
   for arm in arms {
     if not arm.is_open { continue }
