@@ -1,0 +1,82 @@
+// Describes a family of tasks as data: their named entries, their variables and their steps.
+
+pub module
+
+part scripts/compile
+
+// One task. Others name its entries as "task.entry". Only the task itself can see its variables, so
+// a condition can't change while the task waits on it.
+pub data Script {
+  name: Text,
+  entries: List<Text> = [],
+  variables: List<(Text, Int)> = [],
+  steps: List<Step> = [],
+  children: List<Script> = [],
+}
+
+pub type Step =
+  | set(variable: Text, to: Amount)
+  | call(Call)
+  | select(List<Accept>, Otherwise)
+  // Inside an accept, this replaces the caller's value.
+  | answer(Amount)
+  // Inside an accept, this requeues the caller at "task.entry" and leaves the accept. If that task
+  // has ended, the accept goes on with its next step.
+  | forward(to: Text)
+  | sleep(ticks: Size)
+  | branch(Condition, then: List<Step>, otherwise: List<Step>)
+  | repeat(times: Size, List<Step>)
+  | repeat_while(Condition, List<Step>)
+
+pub data Call {
+  to: Text,
+  send: Amount = :number(0),
+  // The variable that gets the value back, if the call is served.
+  into: Text? = none,
+  // How many ticks the call waits to be accepted.
+  timeout: Size? = none,
+  // What to do if the call times out or is turned away.
+  otherwise: List<Step> = [],
+}
+
+// The caller is released when the body ends.
+pub data Accept { entry: Text, when: Condition = :always, body: List<Step> = [] }
+
+// What a select does if nobody is waiting at an open entry.
+pub type Otherwise = wait | timeout(ticks: Size, then: List<Step>) | offer_to_end
+
+pub type Amount =
+  | number(Int)
+  | variable(Text)
+  // The value of the call that the innermost accept is serving.
+  | value
+  | sum(Amount, Amount)
+  | difference(Amount, Amount)
+
+pub type Condition =
+  | always
+  | less(Amount, Amount)
+  | equal(Amount, Amount)
+  | unless(Condition)
+  | both(Condition, Condition)
+  | either(Condition, Condition)
+
+// Something that's wrong with a task's script, which is found before anything runs.
+pub data BadScript { task: Text, mistake: Mistake }
+
+pub type Mistake =
+  | duplicate_name(Text)
+  | unknown_entry(Text)
+  | unknown_variable(Text)
+  | outside_accept
+
+BadScript is Shown {
+  fn text(self) -> Text {
+    match @mistake {
+      :duplicate_name(name) => "{@task}: the name {name} is declared twice"
+      :unknown_entry(name) => "{@task}: there's no entry called {name}"
+      :unknown_variable(name) => "{@task}: there's no variable called {name}"
+      :outside_accept => "{@task}: value, answer and forward only work inside an accept"
+    }
+  }
+}
