@@ -1,8 +1,10 @@
-// Describes a family of tasks as data: their named entries, their variables and their steps.
+// Runs a family of scripted tasks on the kernel, and returns every meeting, timeout and shutdown.
 
 pub module
 
-part scripts/compile
+part scripts/compile, scripts/report, scripts/machine
+
+import ./rendezvous { Cause, Entry, Kernel, Refusal, Task }
 
 // One task. Others name its entries as "task.entry". Only the task itself can see its variables, so
 // a condition can't change while the task waits on it.
@@ -79,4 +81,13 @@ BadScript is Shown {
       :outside_accept => "{@task}: value, answer and forward only work inside an accept"
     }
   }
+}
+
+// Runs a task and its descendants in simulated time, until none of them can go on. The same script
+// always gives the same report. Give `max_steps` for a script that might never stop.
+pub fn run(root: Script, max_steps: Size? = none) -> Report fails BadScript {
+  program = compile(root)
+  var machine = Machine(program) catch _ { panic("the kernel has room for the whole program") }
+  ending = machine.run(program, max_steps)
+  Report { history: take machine.history, ending }
 }

@@ -80,6 +80,9 @@ pub fn Kernel.interrupt(edit self, server: Task) -> Bool {
   true
 }
 
+// The caller in a server's innermost meeting.
+pub fn Kernel.caller(self, server: Task) -> Task fails Refusal { @task_at(@guest_of(server)) }
+
 // The value of the call that a server is serving, which it can read and change in place.
 pub fn Kernel.value(self, server: Task) -> edit Value fails Refusal {
   caller = @guest_of(server)

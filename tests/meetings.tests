@@ -59,7 +59,7 @@ test "meetings nest, and the innermost ends first" {
 
   goods = replace(edit kernel.value(clerk), "receipt")
   kernel.reply(clerk)
-  expect kernel.value(clerk) == "coin"
+  expect kernel.caller(clerk) == ann and kernel.value(clerk) == "coin"
   kernel.value(clerk) = goods
   kernel.reply(clerk)
   expect events(edit kernel) == [(bob, :served("receipt")), (ann, :served("tea"))]
