@@ -13,3 +13,15 @@
 5. Every meeting, timeout and shutdown is reported exactly once, and a value goes back only to the caller that sent it.
 6. The kernel takes no more memory once it has been made.
 7. A request that's refused changes nothing.
+
+## Other rules
+- A select with callers at several open entries takes the one who arrived first. A forwarded caller arrives anew.
+- A deadline wins a tie: a call that's due at tick 5 is withdrawn before a server that wakes at 5 can accept it. Equal deadlines run out in the order that the waits began.
+- A meeting begins when the kernel pairs the two tasks, however late the runtime collects the event.
+- A server may call, sleep or select inside a meeting. An offer to end doesn't count there.
+- A select whose entries are all closed is refused, unless it has a deadline or offers to end.
+- The kernel doesn't prevent deadlock, as when a task calls itself or is forwarded to an entry that never opens. A script's report names the tasks that are stuck.
+- A finished task keeps its record until its descendants have ended, and a server that's shut down keeps its own until its event is collected.
+- Scripted tasks all start at tick 0, parents first, and each runs until it waits. The clock only moves when none can run, so a loop that never waits for a later tick stops time.
+- If a scripted select has several accepts for one entry, the first whose condition holds gets the call.
+- Scripts are read by recursion, so one that's nested many thousands of levels deep overflows the stack. The kernel has no such limit.
