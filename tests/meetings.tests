@@ -89,3 +89,17 @@ test "an interrupted server accepts nobody on its old conditions" {
   kernel.advance(5)
   expect events(edit kernel) == [(clerk, :woke)]
 }
+
+unique type Voucher { code: Text }
+
+test "a value that can't be copied makes the round trip" {
+  var kernel = Kernel<Voucher>(2, 1)
+  server = kernel.spawn()
+  entry = kernel.add_entry(server)
+  kernel.call(kernel.spawn(), entry, Voucher { code: "A" })
+  kernel.select(server, [entry.open()])
+  _ = kernel.next()
+  kernel.value(server).code += "1"
+  kernel.reply(server)
+  expect kernel.next() is some(event) and event.cause is :served(voucher) and voucher.code == "A1"
+}
