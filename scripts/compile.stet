@@ -94,6 +94,8 @@ fn Compiler.add_task(edit self, script: Script) fails BadScript {
 }
 
 fn Compiler.add_steps(edit self, steps: [Step], scope: Scope) fails BadScript {
+  claim terminates
+
   for step in steps {
     match step {
       :set(variable, amount) => {
@@ -101,6 +103,7 @@ fn Compiler.add_steps(edit self, steps: [Step], scope: Scope) fails BadScript {
         @check_amount(amount, scope)
         @emit(:set(variable, amount))
       }
+      // allow(deep-input): it only goes as deep as the script that the caller built.
       :call(call) => @add_call(call, scope)
       :select(accepts, otherwise) => @add_select(accepts, otherwise, scope)
       :answer(amount) => {
