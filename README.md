@@ -90,8 +90,8 @@ A call and its reply take about 40 ns, or about 300 ns with a million timed call
 Proved, for a kernel of Ints and for calls that don't panic:
 - A request that's refused changes nothing.
 - No request that changes the kernel allocates memory.
-- Moving the clock changes no caller's value, and takes no caller out of a meeting.
-- Of the callers at the heads of a select's queues, the one that it picks is at an open entry, and none at an open entry has an earlier ticket. It picks one if there is one. That queues and tickets follow arrival order is only tested.
+- Moving the clock changes no caller's value. That it takes no caller out of a meeting is checked on every call.
+- Of the callers at the heads of a select's queues, the one that it picks is at an open entry, and none at an open entry has an earlier ticket. It picks one if there is one. That queues and tickets follow arrival order, and that the pick is then accepted, are only tested.
 
 Only tested: that a timed call is withdrawn untouched or served to completion, that callers are accepted in order and only at open entries, when servers end, and that everything is reported once. The kernel is compared with a plain model on random requests, and a million tasks are run through the built code. All of `script` is only tested, on examples and on random scripts.
 
