@@ -4,7 +4,9 @@ fn task(name: Str, take steps: List<Step>) -> Script {
   Script { name, entries: ["a", "b"], variables: [("x", 0)], steps }
 }
 
-fn family(take children: List<Script>) -> Script { Script { name: "main", children } }
+fn family(take children: List<Script>) -> Script {
+  Script { name: "main", entries: ["a"], children }
+}
 
 fn accept(entry: Str, take body: List<Step> = []) -> Step {
   :select([Accept { entry, body }], :wait)
@@ -80,6 +82,39 @@ test "a forward leaves the accept, unless its target has ended" {
   ]
 }
 
+test "a forward from an inner accept leaves only that one" {
+  inner = accept("b", [:forward("back.a"), :answer(:number(9))])
+  report = run(family([
+    task("box", [accept("a", [inner, :answer(:sum(:value, :number(100)))])]),
+    task("back", [accept("a")]),
+    task("ann", [call("box.a", 1)]),
+    task("bob", [call("box.b", 2)]),
+  ]))
+
+  expect report.ending == :all_ended
+  expect lines(report) == [
+    "0 box.a accepts ann with 1",
+    "0 box.b accepts bob with 2",
+    "0 bob is forwarded to back.a",
+    "0 back.a accepts bob with 2",
+    "0 ann is served with 101",
+    "0 bob is served with 2",
+  ]
+}
+
+test "of several accepts for one entry, the first that's open gets the call" {
+  accepts: List<Accept> = [
+    Accept { entry: "a", when: :unless(:always), body: [:answer(:number(1))] },
+    Accept { entry: "a", body: [:answer(:number(2))] },
+    Accept { entry: "a", body: [:answer(:number(3))] },
+  ]
+
+  box = task("box", [:select(accepts, :wait)])
+  ann = task("ann", [call("box.a")])
+  expect lines(run(family(each([box, ann], [ann, box]))))
+    == ["0 box.a accepts ann with 0", "0 ann is served with 2"]
+}
+
 test "each parent's servers are reported as one group" {
   inner = Script { ..task("inner", [serve([])]), children: [task("leaf", [serve([])])] }
   expect lines(run(family([inner, task("other", [serve([])])])))
@@ -112,6 +147,13 @@ test x_after {
   [:set("x", :difference(:number(2), :number(5)))]   => -3
 }
 
+test "a call that isn't served leaves its variable alone" {
+  // Nobody accepts at ann.a, and main has finished.
+  to = each("ann.a", "main.a")
+  unserved = Call { to, send: :number(5), into: "x", timeout: 1 }
+  expect x_after([:set("x", :number(7)), :call(unserved)]) == 7
+}
+
 test "a run that can't end well says why" {
   (ann, bob, ending): (List<Step>, List<Step>, script.Ending) = each(
     ([call("bob.a")], [call("ann.a")], :deadlock(["ann", "bob"])),
@@ -119,6 +161,7 @@ test "a run that can't end well says why" {
     ([:select([], :wait)], [], :refused("ann", :no_open_entry)),
     ([call("bob.a")], [accept("a", [:forward("bob.b")])], :refused("bob", :owes_reply)),
     ([:repeat(2, [:set("x", x_plus(Int.max_value()))])], [], :overflow("ann")),
+    ([:set("x", :difference(:number(Int.min_value()), :number(1)))], [], :overflow("ann")),
     ([:repeat(200, [:sleep(1 << 56)])], [], :overflow("ann")),
   )
 
