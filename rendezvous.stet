@@ -6,7 +6,7 @@
 
 pub module
 
-part kernel/lifetimes, kernel/meetings, kernel/deadlines
+part kernel/lifetimes, kernel/meetings, kernel/deadlines, kernel/soundness
 
 import ./kernel/chains { Chain, Links, Slot }
 import ./kernel/timers { Timer, Timers }
@@ -18,7 +18,7 @@ pub type Task { pub readonly slot: u32, serial: Int }
 Task is Equal
 
 // One of a server's entries. Its slot is less than the kernel's max_entries.
-pub type Entry { pub readonly slot: u32, serial: Int }
+pub type Entry { pub readonly slot: u32, serial: Int } where serial != no_serial
 
 Entry is Equal
 
@@ -90,19 +90,25 @@ type TaskRecord<Value: Owned> {
   was_forwarded: Bool = false,
   // The caller that this one's server was already serving when it accepted this one.
   outer_guest: Slot? = none,
+  depth: ProofOnly<Depth> = proof_only(Depth {}),
 
   // As a server. The guest is the caller in its innermost meeting.
   entries: Chain = Chain(),
   guest: Slot? = none,
   // How many of the callers that are queued at its entries were forwarded there.
   forwarded_callers: u32 = 0,
+  forwarded: ProofOnly<SpecSet<Slot>> = proof_only(SpecSet()),
 
   // In its family. A task is quiet if it and all its descendants have finished or offer to end.
   parent: Task? = none,
   children: Chain = Chain(),
   is_quiet: Bool = false,
   quiet_children: u32 = 0,
+  busy_children: ProofOnly<SpecSet<Slot>> = proof_only(SpecSet()),
 }
+
+// How many meetings a caller's server was already in when it accepted that caller.
+spec data Depth { meetings: Int = 0 }
 
 type State =
   | vacant
@@ -131,6 +137,8 @@ type EntryRecord {
 // Takes all the memory that the kernel will ever use. The limits are on what exists at one time,
 // and max_entries is for all the tasks together.
 pub fn Kernel.new(max_tasks: u32, max_entries: u32) -> Kernel<Value> {
+  claim result.is_sound()
+
   var queue_links = Links(max_tasks), entry_links = Links(max_entries)
   vacant_tasks = queue_links.chain_all()
   vacant_entries = entry_links.chain_all()
@@ -152,6 +160,7 @@ pub fn Kernel.new(max_tasks: u32, max_entries: u32) -> Kernel<Value> {
 // Returns the oldest event that hasn't been returned yet, and lets its task run.
 pub fn Kernel.next(edit self) -> Event<Value>? {
   claim never allocates
+  claim if (old self).is_sound() { @is_sound() } by { sound_by_parts(self) }
 
   slot = try @queue_links.pop(edit @ready)
   task = @task_at(slot)

@@ -7,17 +7,33 @@ part of rendezvous
 pub fn Kernel.spawn(edit self, parent: Task? = none) -> Task fails Refusal {
   claim never allocates
   claim if fails { identical(self, old self) }
+  claim if (old self).is_sound() { @is_sound() } by { sound_by_parts(self) }
 
   if parent is some(task) { _ = @running_slot(task) }
   slot = @queue_links.pop(edit @vacant_tasks) else fail :too_many_tasks
+  prove if (old self).is_sound() { @task(slot).state is :vacant }
+  prove if (old self).is_sound() {
+    every entry: Slot { not @task(slot).entries.has(entry) }
+  }
+
+  prove if (old self).is_sound() {
+    every child: Slot { not @task(child).is_child_of(slot) }
+  }
+
   @tasks[slot] = TaskRecord { serial: @new_serial(), state: :running, parent }
-  if parent is some(task) { @sibling_links.push(edit @tasks[task.slot].children, slot) }
+  if parent is some(task) {
+    edit above = @tasks[task.slot]
+    @sibling_links.push(edit above.children, slot)
+    above.busy_children = proof_only(above.busy_children.with_key(slot))
+  }
+
   @task_at(slot)
 }
 
 pub fn Kernel.add_entry(edit self, server: Task) -> Entry fails Refusal {
   claim never allocates
   claim if fails { identical(self, old self) }
+  claim if (old self).is_sound() { @is_sound() } by { sound_by_parts(self) }
 
   owner = @running_slot(server)
   slot = @entry_links.pop(edit @vacant_entries) else fail :too_many_entries
