@@ -186,6 +186,18 @@ pub fn Kernel.next(edit self) -> Event<Value>? {
 }
 
 fn Kernel.wake(edit self, slot: Slot, wakeup: Wakeup) {
+  spec is_unqueued = (old self).task(slot).state is :running | :selecting | :offering
+
+  claim if (old self).is_consistent() and is_unqueued and wakeup is not :shut_down {
+    @is_consistent()
+  } by {
+    consistent_by_parts(self)
+  }
+
+  claim if (old self).has_no_orphans() and is_unqueued and wakeup is not :shut_down {
+    @has_no_orphans()
+  }
+
   @timers.cancel(slot)
   @tasks[slot].state = :ready(wakeup)
   @queue_links.push(edit @ready, slot)

@@ -84,11 +84,32 @@ fn Kernel.settle(edit self, start: Slot) {
 
 // Tells a server's ancestors that it has work again.
 fn Kernel.rouse(edit self, server: Slot) {
+  spec has_work = (old self).is_consistent()
+    and (old self).has_no_orphans()
+    and (old self).is_settled(server)
+    and (old self).task(server).is_in_family()
+    and not (old self).task(server).has_fallen_quiet()
+
+  claim @differs_in_marks(old self)
+  claim if has_work { @is_consistent() and @has_no_orphans() and @is_settled(none) } by {
+    consistent_by_parts(self)
+  }
+
   var slot = server
   while @tasks[slot].is_quiet {
+    invariant @differs_in_marks(old self)
+    invariant if has_work { @families_agree() }
+    invariant if has_work {
+      @task(slot).is_in_family() and not @task(slot).has_fallen_quiet()
+    }
+
+    invariant if has_work { @is_settled(slot) }
+
     @tasks[slot].is_quiet = false
-    slot = @tasks[slot].parent?.slot else return
-    @tasks[slot].quiet_children -= 1
+    parent = @tasks[slot].parent?.slot else return
+    @tasks[parent].quiet_children -= 1
+    @tasks[parent].busy_children = proof_only(@tasks[parent].busy_children.with_key(slot))
+    slot = parent
   }
 }
 

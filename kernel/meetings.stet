@@ -72,11 +72,12 @@ pub fn Kernel.select(edit self, server: Task, arms: [Arm], otherwise: Otherwise 
 // another's conditions read has to interrupt that server, and have it select again.
 pub fn Kernel.interrupt(edit self, server: Task) -> Bool {
   claim never allocates
+  claim if (old self).is_sound() { @is_sound() }
 
   if @task_at(server.slot) != server or not @tasks[server.slot].is_selecting() { return false }
 
-  @rouse(server.slot)
   @wake(server.slot, :woke)
+  @rouse(server.slot)
   true
 }
 
@@ -94,6 +95,7 @@ pub fn Kernel.value(self, server: Task) -> edit Value fails Refusal {
 pub fn Kernel.reply(edit self, server: Task) fails Refusal {
   claim never allocates
   claim if fails { identical(self, old self) }
+  claim if (old self).is_sound() { @is_sound() }
 
   caller = @guest_of(server)
   @part_with(server.slot, caller)
@@ -106,12 +108,14 @@ pub fn Kernel.reply(edit self, server: Task) fails Refusal {
 pub fn Kernel.forward(edit self, server: Task, entry: Entry) fails Refusal {
   claim never allocates
   claim if fails { identical(self, old self) }
+  claim if (old self).is_sound() { @is_sound() }
 
   caller = @guest_of(server)
   if not @is_callable(entry) { fail :server_has_ended }
 
   @part_with(server.slot, caller)
   @tasks[caller].was_forwarded = true
+  proof if (old self).is_sound() { sound_by_parts(self) }
   if @is_accepting(entry.slot) { @meet(caller, entry.slot) } else { @enqueue(caller, entry.slot) }
 }
 
@@ -183,6 +187,13 @@ fn Kernel.is_accepting(self, entry: Slot) -> Bool {
 }
 
 fn Kernel.enqueue(edit self, caller: Slot, entry: Slot) {
+  spec may_wait = (old self).is_sound()
+    and (old self).task(caller).state is :running
+    and (old self).entry(entry).is_in_use()
+    and not (old self).is_open(entry)
+
+  claim if may_wait { @is_sound() }
+
   @tasks[caller].ticket = @new_serial()
   @tasks[caller].called = entry
   @tasks[caller].state = :queued
@@ -190,27 +201,69 @@ fn Kernel.enqueue(edit self, caller: Slot, entry: Slot) {
   if @tasks[caller].was_forwarded {
     server = @entries[entry].server
     @tasks[server].forwarded_callers += 1
+    @tasks[server].forwarded = proof_only(@tasks[server].forwarded.with_key(caller))
+    proof if may_wait { consistent_by_parts(self) }
+    prove if may_wait { @has_no_orphans() and @is_settled(server) }
     @rouse(server)
+  } else {
+    proof if may_wait { sound_by_parts(self) }
   }
 }
 
+// Takes a caller out of its queue. Like `part_with`, this leaves it marked as running until the
+// same request puts it somewhere else, so that the queues and the states agree at every step.
 fn Kernel.dequeue(edit self, caller: Slot) {
+  claim if (old self).is_consistent() and (old self).task(caller).state is :queued {
+    @is_consistent()
+  } by {
+    consistent_by_parts(self)
+  }
+
   entry = @tasks[caller].called
   @queue_links.remove(edit @entries[entry].callers, caller)
-  if @tasks[caller].was_forwarded { @tasks[@entries[entry].server].forwarded_callers -= 1 }
+  @timers.cancel(caller)
+  @tasks[caller].state = :running
+  if @tasks[caller].was_forwarded {
+    server = @entries[entry].server
+    @tasks[server].forwarded_callers -= 1
+    @tasks[server].forwarded = proof_only(@tasks[server].forwarded.without(caller))
+  }
 }
 
 fn Kernel.meet(edit self, caller: Slot, entry: Slot) {
+  spec host = (old self).entry(entry).server
+  spec may_meet = (old self).is_sound()
+    and (old self).task(caller).state is :running
+    and (old self).entry(entry).is_in_use()
+    and host != caller
+    and (old self).task(host).state is :running | :selecting | :offering
+
+  claim if may_meet { @is_sound() }
+
   server = @entries[entry].server
-  @timers.cancel(caller)
+  outer = @tasks[server].guest
   @tasks[caller].called = entry
   @tasks[caller].state = :being_served
-  @tasks[caller].outer_guest = @tasks[server].guest
+  @tasks[caller].outer_guest = outer
+  @tasks[caller].depth = proof_only(
+    Depth { meetings: if outer is some(guest) { @task(guest).depth.meetings + 1 } else { 0 } }
+  )
   @tasks[server].guest = caller
-  @rouse(server)
+  proof if may_meet { consistent_by_parts(self) }
+  prove if may_meet { @has_no_orphans() and @is_settled(server) }
   @wake(server, :met)
+  @rouse(server)
 }
 
 fn Kernel.part_with(edit self, server: Slot, caller: Slot) {
+  spec host = (old self).task(server)
+
+  claim if (old self).is_sound() and host.state is :running and host.guest == caller {
+    @is_sound()
+  } by {
+    sound_by_parts(self)
+  }
+
   @tasks[server].guest = @tasks[caller].outer_guest
+  @tasks[caller].state = :running
 }
