@@ -6,6 +6,7 @@ part of rendezvous
 pub fn Kernel.advance(edit self, to: Int) fails Refusal {
   claim never allocates
   claim if fails { identical(self, old self) }
+  claim if (old self).is_sound() { @is_sound() }
 
   // Time changes nobody's value, and never pulls a caller out of a meeting.
   claim leaves_calls_intact(old @tasks, @tasks)
@@ -13,7 +14,14 @@ pub fn Kernel.advance(edit self, to: Int) fails Refusal {
   if to < @now { fail :time_ran_backward }
 
   @now = to
-  while @timers.earliest() is some(timer) and timer.deadline <= to { @expire(timer.task) }
+  proof if (old self).is_sound() { consistent_by_parts(self) }
+  while @timers.earliest() is some(timer) and timer.deadline <= to {
+    invariant if (old self).is_sound() {
+      @is_consistent() and @has_no_orphans() and @is_settled(none)
+    }
+
+    @expire(timer.task)
+  }
 }
 
 // When `advance` will next have something to do. A runtime with no task to run can sleep till then.
@@ -29,6 +37,14 @@ pub fn Kernel.sleep(edit self, task: Task, until: Int) fails Refusal {
 
 // Limits a wait that has just begun.
 fn Kernel.set_deadline(edit self, task: Slot, deadline: Int) {
+  claim if (old self).is_sound()
+      and (old self).task(task).may_time_out()
+      and (old self).timers.of(task) is none {
+    @is_sound()
+  } by {
+    sound_by_parts(self)
+  }
+
   if deadline <= @now {
     @expire(task)
   } else {
@@ -37,6 +53,13 @@ fn Kernel.set_deadline(edit self, task: Slot, deadline: Int) {
 }
 
 fn Kernel.expire(edit self, task: Slot) {
+  claim if (old self).is_consistent()
+      and (old self).has_no_orphans()
+      and (old self).is_settled(none)
+      and (old self).task(task).may_time_out() {
+    @is_consistent() and @has_no_orphans() and @is_settled(none)
+  }
+
   match @tasks[task].state {
     :queued => {
       @dequeue(task)

@@ -25,10 +25,12 @@ pub fn Kernel.call(edit self, caller: Task, entry: Entry, take value: Value, unt
     fails Refusal {
   claim never allocates
   claim if fails { identical(self, old self) }
+  claim if (old self).is_sound() { @is_sound() }
 
   slot = @running_slot(caller)
   @tasks[slot].value = value
   @tasks[slot].was_forwarded = false
+  proof if (old self).is_sound() { sound_by_parts(self) }
   if not @is_callable(entry) {
     @wake(slot, :turned_away)
   } else if @is_accepting(entry.slot) {

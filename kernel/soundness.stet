@@ -74,6 +74,10 @@ spec fn TaskRecord.is_child_of(self, parent: Slot) -> Bool {
 
 spec fn TaskRecord.waits_at(self, entry: Slot) -> Bool { @state is :queued and @called == entry }
 
+spec fn TaskRecord.may_time_out(self) -> Bool {
+  @state is :selecting or (@state is :queued and not @was_forwarded)
+}
+
 // Whether the entry's server is waiting in a select that has it open.
 spec fn Kernel.is_open(self, entry: Slot) -> Bool {
   server = @task(@entry(entry).server)
@@ -133,10 +137,7 @@ spec fn Kernel.entries_agree(self) -> Bool {
 spec fn Kernel.timers_agree(self) -> Bool {
   opaque
   @timers.is_valid() and every slot: Slot {
-    task = @task(slot)
-    if @timers.of(slot) is not none {
-      task.state is :selecting or (task.state is :queued and not task.was_forwarded)
-    }
+    if @timers.of(slot) is not none { @task(slot).may_time_out() }
   }
 }
 
