@@ -130,15 +130,58 @@ fn Kernel.shut_down_descendants(edit self, top: Slot) {
 }
 
 fn Kernel.close_entries(edit self, server: Slot) {
-  while @entry_links.pop(edit @tasks[server].entries) is some(entry) {
-    while @entries[entry].callers.first() is some(caller) {
-      @dequeue(caller)
-      @wake(caller, :turned_away)
+  spec may_close = (old self).is_consistent() and not (old self).task(server).owes_reply()
+
+  claim if may_close { @is_consistent() and @differs_in_closing(old self, server) }
+  claim every entry: Slot {
+    if may_close and @entry(entry).is_in_use() { @entry(entry).server != server }
+  }
+
+  while @tasks[server].entries.first() is some(entry) {
+    invariant if may_close { @is_consistent() }
+    invariant if may_close { @differs_in_closing(old self, server) }
+
+    prove if may_close {
+      @entry(entry).is_in_use()
+        and @entry(entry).server == server
+        and not @task(server).owes_reply()
     }
 
-    @entries[entry].serial = no_serial
-    @entry_links.push(edit @vacant_entries, entry)
+    @close_entry(entry)
   }
+}
+
+fn Kernel.close_entry(edit self, entry: Slot) {
+  spec owner = (old self).entry(entry).server
+  spec may_close = (old self).is_consistent()
+    and (old self).entry(entry).is_in_use()
+    and not (old self).task(owner).owes_reply()
+
+  claim if may_close { @is_consistent() } by { consistent_by_parts(self) }
+  claim if may_close { @differs_in_closing(old self, owner) }
+
+  while @entries[entry].callers.first() is some(caller) {
+    invariant if may_close { @is_consistent() }
+    invariant if may_close {
+      @differs_in_closing(old self, owner) and @entry(entry).is_in_use()
+    }
+
+    prove if may_close { @task(caller).waits_at(entry) }
+    prove if may_close { not @task(owner).forwarded.has(caller) }
+    prove if may_close { @task(caller).is_untouched() }
+    @dequeue(caller)
+    @wake(caller, :turned_away)
+  }
+
+  prove every slot: Slot {
+    if may_close {
+      not @task(slot).waits_at(entry) and not @is_serving(owner, slot)
+    }
+  }
+
+  @entry_links.remove(edit @tasks[@entries[entry].server].entries, entry)
+  @entries[entry].serial = no_serial
+  @entry_links.push(edit @vacant_entries, entry)
 }
 
 fn Kernel.vacate(edit self, slot: Slot) {
