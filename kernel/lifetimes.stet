@@ -47,12 +47,20 @@ pub fn Kernel.add_entry(edit self, server: Task) -> Entry fails Refusal {
 pub fn Kernel.finish(edit self, task: Task) fails Refusal {
   claim never allocates
   claim if fails { identical(self, old self) }
+  claim if (old self).is_sound() { @is_sound() }
 
   slot = @running_slot(task)
   if @tasks[slot].owes_reply() { fail :owes_reply }
 
   @close_entries(slot)
+  prove if (old self).is_sound() { @has_no_orphans() }
+  prove if (old self).is_sound() {
+    @is_settled(none) and @deadlines_are_ahead() and @task(slot).state is :running
+  }
+
   @tasks[slot].state = :finished
+  proof if (old self).is_sound() { consistent_by_parts(self) }
+  prove if (old self).is_sound() { @is_unsettled_at(slot) }
   @settle(slot)
 }
 
@@ -66,20 +74,68 @@ fn TaskRecord.has_fallen_quiet(self) -> Bool {
 // Tells a task's ancestors that it has finished or is offering to. Each finished one that this
 // leaves quiet is dissolved. The counts mean that no sibling has to be looked at.
 fn Kernel.settle(edit self, start: Slot) {
+  spec may_settle = (old self).is_consistent() and (old self).is_unsettled_at(start)
+
+  claim if may_settle { @is_sound() and @differs_in_endings(old self) }
+
   var slot = start
   while @tasks[slot].has_fallen_quiet() {
-    parent = @tasks[slot].parent?.slot
-    if @tasks[slot].state is :finished {
-      @shut_down_descendants(slot)
-      if parent is some(above) { @sibling_links.remove(edit @tasks[above].children, slot) }
-      @vacate(slot)
-    } else {
-      @tasks[slot].is_quiet = true
-      if parent is some(above) { @tasks[above].quiet_children += 1 }
-    }
+    invariant if may_settle { @is_consistent() and @is_unsettled_at(slot) }
+    invariant if may_settle { @differs_in_endings(old self) }
 
+    spec before = self
+    parent = @tasks[slot].parent?.slot
+    if @tasks[slot].state is :finished { @dissolve(slot) } else { @mark_quiet(slot) }
+    proof if may_settle { endings_add_up(old self, before, self) }
     slot = parent else return
   }
+}
+
+fn Kernel.mark_quiet(edit self, slot: Slot) {
+  spec was = (old self).task(slot)
+  spec may_settle = (old self).is_consistent()
+    and (old self).is_unsettled_at(slot)
+    and was.state is :offering
+    and was.is_spent()
+
+  claim if may_settle { @is_consistent() } by { consistent_by_parts(self) }
+  claim if may_settle { @is_unsettled_at(was.parent?.slot) }
+  claim if may_settle { @differs_in_endings(old self) }
+
+  @tasks[slot].is_quiet = true
+  parent = @tasks[slot].parent?.slot else return
+  prove if may_settle { parent != slot and @task(parent).busy_children.has(slot) }
+  prove if may_settle { @task(parent).is_in_family() and not @task(parent).is_quiet }
+  @tasks[parent].quiet_children += 1
+  @tasks[parent].busy_children = proof_only(@tasks[parent].busy_children.without(slot))
+}
+
+// Frees a finished task's record, and ends its descendants.
+fn Kernel.dissolve(edit self, slot: Slot) {
+  spec was = (old self).task(slot)
+  spec may_settle = (old self).is_consistent()
+    and (old self).is_unsettled_at(slot)
+    and was.state is :finished
+    and was.is_spent()
+
+  claim if may_settle { @is_consistent() and @is_unsettled_at(was.parent?.slot) }
+  claim if may_settle { @differs_in_endings(old self) }
+
+  if @tasks[slot].parent?.slot is some(parent) {
+    prove if may_settle { parent != slot and @task(parent).busy_children.has(slot) }
+    prove if may_settle { @task(parent).is_in_family() and not @task(parent).is_quiet }
+    @sibling_links.remove(edit @tasks[parent].children, slot)
+    @tasks[parent].busy_children = proof_only(@tasks[parent].busy_children.without(slot))
+  }
+
+  @vacate(slot)
+  proof if may_settle { consistent_by_parts(self) }
+  prove if may_settle { @is_shutting_down(slot, Chain()) }
+  prove if may_settle { @differs_in_endings(old self) }
+  prove if may_settle { @is_settled(was.parent?.slot) and @deadlines_are_ahead() }
+  spec before = self
+  @shut_down_descendants(slot)
+  proof if may_settle { endings_add_up(old self, before, self) }
 }
 
 // Tells a server's ancestors that it has work again.
@@ -116,17 +172,83 @@ fn Kernel.rouse(edit self, server: Slot) {
 // Ends a quiet task's descendants, parents before their children. They're all offering to end,
 // since any that had finished were dissolved when they fell quiet.
 fn Kernel.shut_down_descendants(edit self, top: Slot) {
+  spec may_end = (old self).is_consistent() and (old self).is_shutting_down(top, Chain())
+
+  claim if may_end { @is_consistent() and @has_no_orphans() }
+  claim if may_end { @differs_in_endings(old self) and @keeps_marks(old self) }
+
   // A server that has left its parent's chain lends that link to this one, so no stack is needed.
   var ended = Chain(), parent = top
   loop {
-    while @sibling_links.pop(edit @tasks[parent].children) is some(child) {
-      @wake(child, :shut_down)
-      @sibling_links.push(edit ended, child)
+    invariant if may_end { @is_consistent() and @is_shutting_down(parent, ended) }
+    invariant if may_end { @differs_in_endings(old self) and @keeps_marks(old self) }
+
+    spec before = self
+    if @tasks[parent].children.first() is some(child) {
+      prove if may_end { @task(child).is_child_of(parent) }
+      @shut_down(child, parent, edit ended)
+    } else {
+      prove every slot: Slot {
+        if may_end { not @task(slot).is_child_of(parent) }
+      }
+
+      next = ended.first() else return
+      @close_ended(next, edit ended)
+      parent = next
     }
 
-    parent = @sibling_links.pop(edit ended) else return
-    @close_entries(parent)
+    proof if may_end { endings_add_up(old self, before, self) }
   }
+}
+
+// Takes a server off `ended` and closes its entries, once the last parent has no children left.
+fn Kernel.close_ended(edit self, server: Slot, edit ended: Chain) {
+  spec may_end = (old self).is_consistent() and (old ended).has(server) and any parent: Slot {
+    (old self).is_shutting_down(parent, old ended)
+      and every slot: Slot { not (old self).task(slot).is_child_of(parent) }
+  }
+
+  claim if may_end { @is_consistent() and @is_shutting_down(server, ended) }
+  claim if may_end { @differs_in_endings(old self) and @keeps_marks(old self) }
+
+  prove if may_end {
+    @sibling_links.holds(ended) and not @task(server).is_in_family() and @task(server).is_spent()
+  }
+
+  @sibling_links.remove(edit ended, server)
+  prove every slot: Slot {
+    if may_end { not @task(slot).children.has(server) }
+  }
+
+  proof if may_end { consistent_by_parts(self) }
+  spec before = self
+  prove if may_end { @differs_in_endings(old self) }
+  @close_entries(server)
+  proof if may_end {
+    closing_is_an_ending(before, self, server)
+    endings_add_up(old self, before, self)
+  }
+}
+
+fn Kernel.shut_down(edit self, child: Slot, parent: Slot, edit ended: Chain) {
+  spec may_end = (old self).is_consistent()
+    and (old self).is_shutting_down(parent, old ended)
+    and (old self).task(child).is_child_of(parent)
+
+  claim if may_end { @is_consistent() } by { consistent_by_parts(self) }
+  claim if may_end { @is_shutting_down(parent, ended) }
+  claim if may_end { @differs_in_endings(old self) and @keeps_marks(old self) }
+
+  prove if may_end { @task(parent).busy_children.size() == 0 }
+  prove if may_end { not @task(parent).busy_children.has(child) }
+  prove if may_end {
+    @task(child).is_quiet and @task(child).state is :offering and @task(child).is_spent()
+  }
+
+  @sibling_links.remove(edit @tasks[parent].children, child)
+  @tasks[parent].quiet_children -= 1
+  @wake(child, :shut_down)
+  @sibling_links.push(edit ended, child)
 }
 
 fn Kernel.close_entries(edit self, server: Slot) {
