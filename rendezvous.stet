@@ -73,6 +73,10 @@ pub type Kernel<Value: Owned> {
   timers: Timers,
   last_serial: Int,
 }
+  // `value` only lends a place, so `write_value` stands in for it.
+  claim every pub method except [value] {
+    if (old self).is_sound() { @is_sound() }
+  }
 
 // Serial numbers are never reused, so a stale handle can't be taken for its slot's next owner. No
 // handle has this one.
@@ -160,7 +164,6 @@ pub fn Kernel.new(max_tasks: u32, max_entries: u32) -> Kernel<Value> {
 // Returns the oldest event that hasn't been returned yet, and lets its task run.
 pub fn Kernel.next(edit self) -> Event<Value>? {
   claim never allocates
-  claim if (old self).is_sound() { @is_sound() } by { sound_by_parts(self) }
 
   slot = try @queue_links.pop(edit @ready)
   task = @task_at(slot)
@@ -182,6 +185,7 @@ pub fn Kernel.next(edit self) -> Event<Value>? {
     }
   }
 
+  proof if (old self).is_sound() { sound_by_parts(self) }
   Event { task, cause }
 }
 

@@ -6,7 +6,6 @@ part of rendezvous
 pub fn Kernel.advance(edit self, to: Int) fails Refusal {
   claim never allocates
   claim if fails { identical(self, old self) }
-  claim if (old self).is_sound() { @is_sound() }
 
   // Time changes nobody's value, and never pulls a caller out of a meeting.
   claim leaves_calls_intact(old @tasks, @tasks)

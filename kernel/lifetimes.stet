@@ -7,7 +7,6 @@ part of rendezvous
 pub fn Kernel.spawn(edit self, parent: Task? = none) -> Task fails Refusal {
   claim never allocates
   claim if fails { identical(self, old self) }
-  claim if (old self).is_sound() { @is_sound() } by { sound_by_parts(self) }
 
   if parent is some(task) { _ = @running_slot(task) }
   slot = @queue_links.pop(edit @vacant_tasks) else fail :too_many_tasks
@@ -27,18 +26,19 @@ pub fn Kernel.spawn(edit self, parent: Task? = none) -> Task fails Refusal {
     above.busy_children = proof_only(above.busy_children.with_key(slot))
   }
 
+  proof if (old self).is_sound() { sound_by_parts(self) }
   @task_at(slot)
 }
 
 pub fn Kernel.add_entry(edit self, server: Task) -> Entry fails Refusal {
   claim never allocates
   claim if fails { identical(self, old self) }
-  claim if (old self).is_sound() { @is_sound() } by { sound_by_parts(self) }
 
   owner = @running_slot(server)
   slot = @entry_links.pop(edit @vacant_entries) else fail :too_many_entries
   @entries[slot] = EntryRecord { serial: @new_serial(), server: owner }
   @entry_links.push(edit @tasks[owner].entries, slot)
+  proof if (old self).is_sound() { sound_by_parts(self) }
   @entry_at(slot)
 }
 
@@ -47,7 +47,6 @@ pub fn Kernel.add_entry(edit self, server: Task) -> Entry fails Refusal {
 pub fn Kernel.finish(edit self, task: Task) fails Refusal {
   claim never allocates
   claim if fails { identical(self, old self) }
-  claim if (old self).is_sound() { @is_sound() }
 
   slot = @running_slot(task)
   if @tasks[slot].owes_reply() { fail :owes_reply }

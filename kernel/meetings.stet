@@ -25,7 +25,6 @@ pub fn Kernel.call(edit self, caller: Task, entry: Entry, take value: Value, unt
     fails Refusal {
   claim never allocates
   claim if fails { identical(self, old self) }
-  claim if (old self).is_sound() { @is_sound() }
 
   slot = @running_slot(caller)
   @tasks[slot].value = value
@@ -48,24 +47,38 @@ pub fn Kernel.select(edit self, server: Task, arms: [Arm], otherwise: Otherwise 
   claim never allocates
   claim if fails { identical(self, old self) }
 
+  spec was_sound = @is_sound()
   slot = @running_slot(server)
   if not arms.all(arm => @belongs_to(arm.entry, slot)) { fail :not_own_entry }
   if otherwise is :wait and not arms.any(arm => arm.is_open) { fail :no_open_entry }
 
   if @earliest_caller(arms) is some(caller) {
+    prove if was_sound {
+      @task(caller).state is :queued and @server_of(caller) == slot
+    }
+
     @dequeue(caller)
+    prove if was_sound {
+      @has_no_orphans() and @is_settled(none) and @deadlines_are_ahead()
+    }
+
     @meet(caller, @tasks[caller].called)
     return
   }
 
+  prove every arm in arms, other: Slot {
+    if was_sound and arm.is_open { not @task(other).waits_at(arm.entry.slot) }
+  }
+
   @wait_for_caller(slot, arms)
+  prove if was_sound {
+    @is_sound() and @task(slot).state is :selecting and @timers.of(slot) is none
+  }
+
   match otherwise {
     :wait => {}
     :until(deadline) => @set_deadline(slot, deadline)
-    :offer_to_end => {
-      @tasks[slot].state = :offering
-      @settle(slot)
-    }
+    :offer_to_end => @offer_to_end(slot)
   }
 }
 
@@ -74,7 +87,6 @@ pub fn Kernel.select(edit self, server: Task, arms: [Arm], otherwise: Otherwise 
 // another's conditions read has to interrupt that server, and have it select again.
 pub fn Kernel.interrupt(edit self, server: Task) -> Bool {
   claim never allocates
-  claim if (old self).is_sound() { @is_sound() }
 
   if @task_at(server.slot) != server or not @tasks[server.slot].is_selecting() { return false }
 
@@ -93,11 +105,17 @@ pub fn Kernel.value(self, server: Task) -> edit Value fails Refusal {
   value
 }
 
+// Does what a runtime can do with `value`, so that claims can say what comes of it.
+fn Kernel.write_value(edit self, server: Task, take value: Value) fails Refusal {
+  claim if (old self).is_sound() { @is_sound() } by { sound_by_parts(self) }
+
+  @value(server) = value
+}
+
 // Ends the server's innermost meeting, and completes that call. The server goes on running.
 pub fn Kernel.reply(edit self, server: Task) fails Refusal {
   claim never allocates
   claim if fails { identical(self, old self) }
-  claim if (old self).is_sound() { @is_sound() }
 
   caller = @guest_of(server)
   @part_with(server.slot, caller)
@@ -110,7 +128,6 @@ pub fn Kernel.reply(edit self, server: Task) fails Refusal {
 pub fn Kernel.forward(edit self, server: Task, entry: Entry) fails Refusal {
   claim never allocates
   claim if fails { identical(self, old self) }
-  claim if (old self).is_sound() { @is_sound() }
 
   caller = @guest_of(server)
   if not @is_callable(entry) { fail :server_has_ended }
@@ -172,13 +189,67 @@ fn Kernel.earliest_caller(self, arms: [Arm]) -> Slot? {
 }
 
 fn Kernel.wait_for_caller(edit self, server: Slot, arms: [Arm]) {
+  spec may_wait = (old self).is_sound()
+    and (old self).task(server).state is :running
+    and (every arm in arms { (old self).entry(arm.entry.slot).server == server })
+    and every arm in arms, other: Slot {
+      if arm.is_open { not (old self).task(other).waits_at(arm.entry.slot) }
+    }
+
+  claim if may_wait { @is_sound() } by { sound_by_parts(self) }
+  claim identical(@timers, old @timers) and @now == old @now
+  claim every slot: Slot {
+    was = (old self).task(slot)
+    identical(
+      @task(slot),
+      if slot == server {
+        TaskRecord { ..was, state: :selecting, ticket: @last_serial }
+      } else {
+        was
+      },
+    )
+  }
+
+  claim @entries.size == old @entries.size and every slot: Slot {
+    was = (old self).entry(slot)
+    @entry(slot).serial == was.serial
+      and @entry(slot).server == was.server
+      and identical(@entry(slot).callers, was.callers)
+      and @entry(slot).opened_by == if opens(arms, slot) { @last_serial } else { was.opened_by }
+  }
+
   ticket = @new_serial()
-  for arm in arms {
+  for at, arm in arms {
+    invariant @entries.size == old @entries.size and every slot: Slot {
+      was = (old self).entry(slot)
+      @entry(slot).serial == was.serial
+        and @entry(slot).server == was.server
+        and identical(@entry(slot).callers, was.callers)
+        and @entry(slot).opened_by == if opens(arms[..at], slot) { ticket } else { was.opened_by }
+    }
+
     if arm.is_open { @entries[arm.entry.slot].opened_by = ticket }
   }
 
   @tasks[server].ticket = ticket
   @tasks[server].state = :selecting
+}
+
+fn Kernel.offer_to_end(edit self, server: Slot) {
+  spec may_offer = (old self).is_sound()
+    and (old self).task(server).state is :selecting
+    and (old self).timers.of(server) is none
+
+  claim if may_offer { @is_sound() }
+
+  @tasks[server].state = :offering
+  proof if may_offer { consistent_by_parts(self) }
+  prove if may_offer { @is_unsettled_at(server) }
+  @settle(server)
+}
+
+spec fn opens(arms: [Arm], entry: Slot) -> Bool {
+  any arm in arms { arm.is_open and arm.entry.slot == entry }
 }
 
 // Whether the entry's server is waiting with it open. If so, nobody is queued there, so a newcomer
