@@ -6,7 +6,7 @@
 
 pub module
 
-part kernel/lifetimes, kernel/meetings, kernel/deadlines, kernel/soundness
+part kernel/lifetimes, kernel/meetings, kernel/deadlines, kernel/rules, kernel/soundness
 
 import ./kernel/chains { Chain, Links, Slot }
 import ./kernel/timers { Timer, Timers }
@@ -76,6 +76,15 @@ pub type Kernel<Value: Owned> {
   // `value` only lends a place, so `write_value` stands in for it.
   claim every pub method except [value] {
     if (old self).is_sound() { @is_sound() }
+  }
+  claim every pub method except [value] {
+    if (old self).is_sound() { @keeps_calls_whole(old self) }
+  }
+  claim every pub method except [value, reply, forward] {
+    if (old self).is_sound() { @keeps_meetings(old self, none) }
+  }
+  claim every pub method except [value, next] {
+    if (old self).is_sound() { @keeps_events(old self, none) }
   }
 
 // Serial numbers are never reused, so a stale handle can't be taken for its slot's next owner. No
@@ -164,6 +173,13 @@ pub fn Kernel.new(max_tasks: u32, max_entries: u32) -> Kernel<Value> {
 // Returns the oldest event that hasn't been returned yet, and lets its task run.
 pub fn Kernel.next(edit self) -> Event<Value>? {
   claim never allocates
+  claim if (old self).is_sound() {
+    @keeps_events(old self, result?.task.slot) and match result {
+      some(event) =>
+        (old self).is_news(event) and @task(event.task.slot).state is :running | :vacant
+      none => every slot: Slot { @task(slot).state is not :ready(_) }
+    }
+  }
 
   slot = try @queue_links.pop(edit @ready)
   task = @task_at(slot)

@@ -26,15 +26,32 @@ pub fn Kernel.call(edit self, caller: Task, entry: Entry, take value: Value, unt
   claim never allocates
   claim if fails { identical(self, old self) }
 
+  // The call starts with the value and the deadline that it was given.
+  claim if succeeds and (old self).is_sound() {
+    task = @task(caller.slot)
+    identical(task.value, some(value)) and match task.state {
+      :queued => task.stage() is :waiting
+        and task.called == entry.slot
+        and @deadline_of(caller.slot) == until
+      :being_served => task.called == entry.slot
+      :ready(:timed_out) => until is some(deadline) and deadline <= @now
+      :ready(:turned_away) => @entry(entry.slot).serial != entry.serial
+      else => false
+    }
+  }
+
   slot = @running_slot(caller)
   @tasks[slot].value = value
   @tasks[slot].was_forwarded = false
   proof if (old self).is_sound() { sound_by_parts(self) }
+  prove @task(slot).state is :running
   if not @is_callable(entry) {
     @wake(slot, :turned_away)
   } else if @is_accepting(entry.slot) {
+    prove @is_open(entry.slot)
     @meet(slot, entry.slot)
   } else {
+    prove @entry(entry.slot).is_in_use() and not @is_open(entry.slot)
     @enqueue(slot, entry.slot)
     if until is some(deadline) { @set_deadline(slot, deadline) }
   }
@@ -109,6 +126,17 @@ pub fn Kernel.value(self, server: Task) -> edit Value fails Refusal {
 fn Kernel.write_value(edit self, server: Task, take value: Value) fails Refusal {
   claim if (old self).is_sound() { @is_sound() } by { sound_by_parts(self) }
 
+  // A server can only touch the value of a call that it has accepted.
+  claim every slot: Slot {
+    was = (old self).task(slot)
+    if (old self).is_sound() and not identical(@task(slot), was) {
+      (old self).is_serving(server.slot, slot)
+        and identical(@task(slot), TaskRecord { ..was, value: some(value) })
+    }
+  }
+
+  claim identical(self, Kernel { ..old self, tasks: @tasks })
+
   @value(server) = value
 }
 
@@ -116,6 +144,11 @@ fn Kernel.write_value(edit self, server: Task, take value: Value) fails Refusal 
 pub fn Kernel.reply(edit self, server: Task) fails Refusal {
   claim never allocates
   claim if fails { identical(self, old self) }
+  claim if succeeds and (old self).is_sound() {
+    (old self).task(server.slot).guest is some(caller)
+      and @task(caller).stage() is :served
+      and @keeps_meetings(old self, caller)
+  }
 
   caller = @guest_of(server)
   @part_with(server.slot, caller)
@@ -128,14 +161,29 @@ pub fn Kernel.reply(edit self, server: Task) fails Refusal {
 pub fn Kernel.forward(edit self, server: Task, entry: Entry) fails Refusal {
   claim never allocates
   claim if fails { identical(self, old self) }
+  claim if succeeds and (old self).is_sound() {
+    (old self).task(server.slot).guest is some(caller)
+      and @task(caller).stage() is :requeued | :accepted
+      and @task(caller).called == entry.slot
+      and @keeps_meetings(old self, caller)
+  }
 
   caller = @guest_of(server)
   if not @is_callable(entry) { fail :server_has_ended }
 
+  prove if (old self).is_sound() { @is_serving(server.slot, caller) }
   @part_with(server.slot, caller)
+  prove if (old self).is_sound() { @is_sound() }
   @tasks[caller].was_forwarded = true
   proof if (old self).is_sound() { sound_by_parts(self) }
-  if @is_accepting(entry.slot) { @meet(caller, entry.slot) } else { @enqueue(caller, entry.slot) }
+  prove @task(caller).state is :running and @entry(entry.slot).is_in_use()
+  if @is_accepting(entry.slot) {
+    prove @is_open(entry.slot)
+    @meet(caller, entry.slot)
+  } else {
+    prove not @is_open(entry.slot)
+    @enqueue(caller, entry.slot)
+  }
 }
 
 // How many callers are waiting to be accepted at an entry.
@@ -266,6 +314,12 @@ fn Kernel.enqueue(edit self, caller: Slot, entry: Slot) {
     and not (old self).is_open(entry)
 
   claim if may_wait { @is_sound() }
+  claim if may_wait {
+    @differs_at(old self, caller, caller)
+      and @task(caller).waits_at(entry)
+      and @task(caller).ticket > old @last_serial
+      and @timers.of(caller) is none
+  }
 
   @tasks[caller].ticket = @new_serial()
   @tasks[caller].called = entry
@@ -292,6 +346,12 @@ fn Kernel.dequeue(edit self, caller: Slot) {
     consistent_by_parts(self)
   }
 
+  claim if (old self).is_consistent() {
+    @differs_at(old self, caller, caller)
+      and @task(caller).state is :running
+      and @task(caller).called == (old self).task(caller).called
+  }
+
   entry = @tasks[caller].called
   @queue_links.remove(edit @entries[entry].callers, caller)
   @timers.cancel(caller)
@@ -312,6 +372,12 @@ fn Kernel.meet(edit self, caller: Slot, entry: Slot) {
     and (old self).task(host).state is :running | :selecting | :offering
 
   claim if may_meet { @is_sound() }
+  claim if may_meet {
+    @differs_at(old self, caller, host)
+      and @task(host).state is :ready(:met)
+      and @task(caller).state is :being_served
+      and @task(caller).called == entry
+  }
 
   server = @entries[entry].server
   outer = @tasks[server].guest

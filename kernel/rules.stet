@@ -1,0 +1,89 @@
+// The spec's rules, each as a test of one request: it compares the kernel with what it was before.
+// The claims under Kernel apply them to every request.
+
+part of rendezvous
+
+// How far a task's call has got.
+spec type Stage = no_call | waiting | accepted | requeued | served | withdrawn
+
+spec fn TaskRecord.stage(self) -> Stage {
+  match @state {
+    :queued => if @was_forwarded { :requeued } else { :waiting }
+    :being_served => :accepted
+    :ready(:served) => :served
+    :ready(:timed_out | :turned_away) => :withdrawn
+    else => :no_call
+  }
+}
+
+// Once a call has been accepted, the only way out is to be served.
+spec fn may_follow(earlier: Stage, later: Stage) -> Bool {
+  later == earlier or match earlier {
+    :no_call => later is :waiting | :accepted | :withdrawn
+    :waiting => later is :accepted | :withdrawn
+    :accepted => later is :requeued | :served
+    :requeued => later is :accepted
+    :served | :withdrawn => later is :no_call
+  }
+}
+
+spec fn Kernel.deadline_of(self, slot: Slot) -> Int? { @timers.of(slot)?.deadline }
+
+// A call is either withdrawn untouched or served to completion. The kernel changes neither its
+// value nor its deadline, and it times out at that deadline and no sooner.
+spec fn Kernel.keeps_calls_whole(self, before: Kernel<Value>) -> Bool {
+  every slot: Slot {
+    was = before.task(slot)
+    task = @task(slot)
+    may_follow(was.stage(), task.stage())
+      and (was.stage() is :no_call or task.stage() is :no_call or identical(task.value, was.value))
+      and if was.stage() is :waiting {
+        is_due = before.deadline_of(slot) is some(deadline) and deadline <= @now
+        is_due == (task.state is :ready(:timed_out))
+          and (task.stage() is not :waiting or @deadline_of(slot) == before.deadline_of(slot))
+      } else {
+        true
+      }
+  }
+}
+
+// No meeting has ended, unless it's this caller's.
+spec fn Kernel.keeps_meetings(self, before: Kernel<Value>, but: Slot?) -> Bool {
+  every slot: Slot {
+    if before.task(slot).stage() is :accepted and slot != but {
+      @task(slot).stage() is :accepted and @task(slot).called == before.task(slot).called
+    }
+  }
+}
+
+// No event has been dropped or replaced, unless it's this task's.
+spec fn Kernel.keeps_events(self, before: Kernel<Value>, but: Slot?) -> Bool {
+  every slot: Slot {
+    if before.task(slot).state is :ready(_) and slot != but {
+      @task(slot).state == before.task(slot).state
+        and @task(slot).serial == before.task(slot).serial
+    }
+  }
+}
+
+// Whether an event says just what its task was waiting to be told, and has that task's own value.
+spec fn Kernel.is_news(self, event: Event<Value>) -> Bool {
+  task = @task(event.task.slot)
+  task.serial == event.task.serial and match event.cause {
+    :met(entry, caller) => task.state is :ready(:met)
+      and @is_serving(event.task.slot, caller.slot)
+      and task.guest == caller.slot
+      and @task(caller.slot).called == entry.slot
+    :served(value) => task.state is :ready(:served) and identical(task.value, some(value))
+    :timed_out(value) => task.state is :ready(:timed_out) and identical(task.value, some(value))
+    :turned_away(value) => task.state is :ready(:turned_away) and identical(task.value, some(value))
+    :woke => task.state is :ready(:woke)
+    :shut_down(parent) => task.state is :ready(:shut_down) and task.parent == parent
+  }
+}
+
+// A call that has been accepted can still be served, since its server hasn't ended.
+proof fn accepted_calls_have_servers<Value: Owned>(kernel: Kernel<Value>, caller: Slot) {
+  require kernel.is_sound(), kernel.task(caller).stage() is :accepted | :requeued
+  claim kernel.task(kernel.server_of(caller)).state is not :vacant | :finished | :ready(:shut_down)
+}
