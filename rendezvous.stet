@@ -80,6 +80,12 @@ pub type Kernel<Value: Owned> {
   claim every pub method except [value] {
     if (old self).is_sound() { @keeps_calls_whole(old self) }
   }
+  claim every pub method except [value] {
+    if (old self).is_sound() { @keeps_arrival_order(old self) }
+  }
+  claim every pub method except [value, select] {
+    if (old self).is_sound() { @obeys_conditions(old self, []) }
+  }
   claim every pub method except [value, reply, forward] {
     if (old self).is_sound() { @keeps_meetings(old self, none) }
   }

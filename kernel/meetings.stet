@@ -63,23 +63,57 @@ pub fn Kernel.select(edit self, server: Task, arms: [Arm], otherwise: Otherwise 
     fails Refusal {
   claim never allocates
   claim if fails { identical(self, old self) }
+  claim if (old self).is_sound() { @obeys_conditions(old self, arms) }
+
+  // If anyone is waiting at an open arm, the first of them to arrive is accepted.
+  claim every slot: Slot {
+    was = (old self).task(slot)
+    if succeeds and (old self).is_sound() and was.state is :queued and opens(arms, was.called) {
+      @task(server.slot).state is :ready(:met)
+        and @task(server.slot).guest is some(guest)
+        and @has_just_accepted(old self, guest)
+        and (old self).task(guest).ticket <= was.ticket
+    }
+  }
+
+  // While it waits, just the arms whose conditions hold are open.
+  claim every entry: Slot {
+    if succeeds and (old self).is_sound() and @task(server.slot).state is :selecting | :offering {
+      opens(arms, entry) == (@is_open(entry) and @entry(entry).server == server.slot)
+    }
+  }
 
   spec was_sound = @is_sound()
   slot = @running_slot(server)
   if not arms.all(arm => @belongs_to(arm.entry, slot)) { fail :not_own_entry }
   if otherwise is :wait and not arms.any(arm => arm.is_open) { fail :no_open_entry }
 
+  prove every arm in arms {
+    @entry(arm.entry.slot).is_in_use() and @entry(arm.entry.slot).server == slot
+  }
+
   if @earliest_caller(arms) is some(caller) {
     prove if was_sound {
-      @task(caller).state is :queued and @server_of(caller) == slot
+      @task(caller).state is :queued and opens(arms, @task(caller).called)
     }
 
-    @dequeue(caller)
-    prove if was_sound {
-      @has_no_orphans() and @is_settled(none) and @deadlines_are_ahead()
+    prove every other: Slot {
+      if was_sound
+          and other != caller
+          and @task(other).state is :queued
+          and opens(arms, @task(other).called) {
+        @task(caller).ticket <= @task(other).ticket
+      }
     }
 
-    @meet(caller, @tasks[caller].called)
+    prove every other: Slot {
+      if was_sound and other != caller and @task(other).waits_at(@task(caller).called) {
+        @task(caller).ticket < @task(other).ticket
+      }
+    }
+
+    prove if was_sound { @server_of(caller) == slot }
+    @accept(caller)
     return
   }
 
@@ -87,16 +121,7 @@ pub fn Kernel.select(edit self, server: Task, arms: [Arm], otherwise: Otherwise 
     if was_sound and arm.is_open { not @task(other).waits_at(arm.entry.slot) }
   }
 
-  @wait_for_caller(slot, arms)
-  prove if was_sound {
-    @is_sound() and @task(slot).state is :selecting and @timers.of(slot) is none
-  }
-
-  match otherwise {
-    :wait => {}
-    :until(deadline) => @set_deadline(slot, deadline)
-    :offer_to_end => @offer_to_end(slot)
-  }
+  @begin_wait(slot, arms, otherwise)
 }
 
 // Ends a select or a sleep early, with a `woke` event, and returns whether the task was in one.
@@ -165,6 +190,7 @@ pub fn Kernel.forward(edit self, server: Task, entry: Entry) fails Refusal {
     (old self).task(server.slot).guest is some(caller)
       and @task(caller).stage() is :requeued | :accepted
       and @task(caller).called == entry.slot
+      and (@task(caller).stage() is :accepted) == (old self).is_open(entry.slot)
       and @keeps_meetings(old self, caller)
   }
 
@@ -236,16 +262,94 @@ fn Kernel.earliest_caller(self, arms: [Arm]) -> Slot? {
   earliest
 }
 
-fn Kernel.wait_for_caller(edit self, server: Slot, arms: [Arm]) {
-  spec may_wait = (old self).is_sound()
+fn Kernel.accept(edit self, caller: Slot) {
+  spec server = (old self).server_of(caller)
+  spec may_accept = (old self).is_sound()
+    and (old self).task(caller).state is :queued
     and (old self).task(server).state is :running
-    and (every arm in arms { (old self).entry(arm.entry.slot).server == server })
+
+  claim if may_accept { @is_sound() }
+  claim if may_accept {
+    @differs_at(old self, caller, server)
+      and @task(server).state is :ready(:met)
+      and @task(server).guest == caller
+      and @task(caller).state is :being_served
+      and @task(caller).called == (old self).task(caller).called
+  }
+
+  @dequeue(caller)
+  prove if may_accept {
+    @has_no_orphans() and @is_settled(none) and @deadlines_are_ahead()
+  }
+
+  @meet(caller, @tasks[caller].called)
+}
+
+spec fn Kernel.may_wait(self, server: Slot, arms: [Arm]) -> Bool {
+  @is_sound()
+    and @task(server).state is :running
+    and (every arm in arms {
+      @entry(arm.entry.slot).is_in_use() and @entry(arm.entry.slot).server == server
+    })
     and every arm in arms, other: Slot {
-      if arm.is_open { not (old self).task(other).waits_at(arm.entry.slot) }
+      if arm.is_open { not @task(other).waits_at(arm.entry.slot) }
     }
+}
+
+fn Kernel.begin_wait(edit self, server: Slot, arms: [Arm], otherwise: Otherwise) {
+  spec may_wait = (old self).may_wait(server, arms)
+
+  claim if may_wait { @is_sound() }
+  claim if may_wait {
+    @keeps_calls_whole(old self)
+      and @keeps_meetings(old self, none)
+      and @keeps_events(old self, none)
+  }
+
+  claim if may_wait {
+    @keeps_arrival_order(old self) and @obeys_conditions(old self, arms)
+  }
+
+  claim every entry: Slot {
+    if may_wait and @task(server).state is :selecting | :offering {
+      opens(arms, entry) == (@is_open(entry) and @entry(entry).server == server)
+    }
+  }
+
+  @wait_for_caller(server, arms)
+  prove if may_wait {
+    @is_sound() and @task(server).state is :selecting and @timers.of(server) is none
+  }
+
+  prove every entry: Slot {
+    if may_wait {
+      @is_open(entry) == ((old self).is_open(entry) or opens(arms, entry))
+    }
+  }
+
+  spec waiting = self
+  match otherwise {
+    :wait => {}
+    :until(deadline) => @set_deadline(server, deadline)
+    :offer_to_end => @offer_to_end(server)
+  }
+
+  prove every entry: Slot {
+    if may_wait and @is_open(entry) { waiting.is_open(entry) }
+  }
+
+  prove every slot: Slot {
+    if may_wait { not @has_just_accepted(old self, slot) }
+  }
+}
+
+fn Kernel.wait_for_caller(edit self, server: Slot, arms: [Arm]) {
+  spec may_wait = (old self).may_wait(server, arms)
 
   claim if may_wait { @is_sound() } by { sound_by_parts(self) }
-  claim identical(@timers, old @timers) and @now == old @now
+  claim identical(@timers, old @timers)
+    and @now == old @now
+    and @last_serial == old @last_serial + 1
   claim every slot: Slot {
     was = (old self).task(slot)
     identical(
@@ -288,16 +392,14 @@ fn Kernel.offer_to_end(edit self, server: Slot) {
     and (old self).task(server).state is :selecting
     and (old self).timers.of(server) is none
 
-  claim if may_offer { @is_sound() }
+  claim if may_offer {
+    @is_sound() and @differs_in_endings((old self).with_state(server, :offering))
+  }
 
   @tasks[server].state = :offering
   proof if may_offer { consistent_by_parts(self) }
   prove if may_offer { @is_unsettled_at(server) }
   @settle(server)
-}
-
-spec fn opens(arms: [Arm], entry: Slot) -> Bool {
-  any arm in arms { arm.is_open and arm.entry.slot == entry }
 }
 
 // Whether the entry's server is waiting with it open. If so, nobody is queued there, so a newcomer
@@ -375,6 +477,7 @@ fn Kernel.meet(edit self, caller: Slot, entry: Slot) {
   claim if may_meet {
     @differs_at(old self, caller, host)
       and @task(host).state is :ready(:met)
+      and @task(host).guest == caller
       and @task(caller).state is :being_served
       and @task(caller).called == entry
   }

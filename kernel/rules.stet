@@ -87,3 +87,48 @@ proof fn accepted_calls_have_servers<Value: Owned>(kernel: Kernel<Value>, caller
   require kernel.is_sound(), kernel.task(caller).stage() is :accepted | :requeued
   claim kernel.task(kernel.server_of(caller)).state is not :vacant | :finished | :ready(:shut_down)
 }
+
+spec fn Kernel.has_just_accepted(self, before: Kernel<Value>, caller: Slot) -> Bool {
+  was = before.task(caller)
+  @task(caller).stage() is :accepted
+    and not (was.stage() is :accepted and was.called == @task(caller).called)
+}
+
+// A newcomer's ticket is later than all the others, and it keeps that while it waits. Whoever is
+// accepted had an earlier ticket than all who are left at that entry.
+spec fn Kernel.keeps_arrival_order(self, before: Kernel<Value>) -> Bool {
+  (every slot: Slot {
+    was = before.task(slot)
+    task = @task(slot)
+    if task.state is :queued {
+      if was.state is :queued {
+        task.called == was.called and task.ticket == was.ticket
+      } else {
+        every other: Slot { before.task(other).ticket < task.ticket }
+      }
+    }
+  })
+    and every slot: Slot, other: Slot {
+      entry = @task(slot).called
+      if @has_just_accepted(before, slot) and @task(other).waits_at(entry) {
+        before.task(slot).waits_at(entry) and before.task(slot).ticket < @task(other).ticket
+      }
+    }
+}
+
+// A caller is accepted only at an open entry, and only waits at a closed one. Nothing opens an
+// entry but an arm whose condition holds.
+spec fn Kernel.obeys_conditions(self, before: Kernel<Value>, arms: [Arm]) -> Bool {
+  (every slot: Slot {
+    entry = @task(slot).called
+    (not @has_just_accepted(before, slot) or before.is_open(entry) or opens(arms, entry))
+      and not (@task(slot).state is :queued and @is_open(entry))
+  })
+    and every entry: Slot {
+      if @is_open(entry) { before.is_open(entry) or opens(arms, entry) }
+    }
+}
+
+spec fn opens(arms: [Arm], entry: Slot) -> Bool {
+  any arm in arms { arm.is_open and arm.entry.slot == entry }
+}
