@@ -86,6 +86,9 @@ pub type Kernel<Value: Owned> {
   claim every pub method except [value, select] {
     if (old self).is_sound() { @obeys_conditions(old self, []) }
   }
+  claim every pub method except [value, finish, select] {
+    if (old self).is_sound() { @ends_only_when_done(old self, none, none) }
+  }
   claim every pub method except [value, reply, forward] {
     if (old self).is_sound() { @keeps_meetings(old self, none) }
   }

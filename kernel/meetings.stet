@@ -64,6 +64,13 @@ pub fn Kernel.select(edit self, server: Task, arms: [Arm], otherwise: Otherwise 
   claim never allocates
   claim if fails { identical(self, old self) }
   claim if (old self).is_sound() { @obeys_conditions(old self, arms) }
+  claim if (old self).is_sound() {
+    @ends_only_when_done(
+      old self,
+      none,
+      if otherwise is :offer_to_end { server.slot } else { none },
+    )
+  }
 
   // If anyone is waiting at an open arm, the first of them to arrive is accepted.
   claim every slot: Slot {
@@ -308,6 +315,10 @@ fn Kernel.begin_wait(edit self, server: Slot, arms: [Arm], otherwise: Otherwise)
 
   claim if may_wait {
     @keeps_arrival_order(old self) and @obeys_conditions(old self, arms)
+  }
+
+  claim if may_wait {
+    @ends_only_when_done(old self, none, if otherwise is :offer_to_end { server } else { none })
   }
 
   claim every entry: Slot {

@@ -132,3 +132,93 @@ spec fn Kernel.obeys_conditions(self, before: Kernel<Value>, arms: [Arm]) -> Boo
 spec fn opens(arms: [Arm], entry: Slot) -> Bool {
   any arm in arms { arm.is_open and arm.entry.slot == entry }
 }
+
+// Whether the task had finished or was offering to, or else asked to in this request.
+spec fn Kernel.was_done(self, slot: Slot, finisher: Slot?, offerer: Slot?) -> Bool {
+  @task(slot).state is :finished | :offering or slot == finisher or slot == offerer
+}
+
+// Servers end together only when their parent has finished and all its other children have finished
+// or are offering to. A parent that's shut down with them counts as finished.
+spec fn Kernel.ends_only_when_done(
+  self,
+  before: Kernel<Value>,
+  finisher: Slot?,
+  offerer: Slot?,
+) -> Bool {
+  // A task only finishes or offers to at its own request, and is only shut down if it offers.
+  (every slot: Slot {
+    was = before.task(slot)
+    task = @task(slot)
+    if was.is_in_family() {
+      task.serial == was.serial and task.parent == was.parent and match task.state {
+        :finished | :vacant => was.state is :finished or slot == finisher
+        :offering | :ready(:shut_down) => was.state is :offering or slot == offerer
+        else => true
+      }
+    } else {
+      task.state == was.state or task.state is :running | :vacant
+    }
+  })
+    // The parent of a server that's shut down is gone.
+    and (every slot: Slot {
+      if before.task(slot).is_in_family() and @task(slot).state is :ready(:shut_down) {
+        before.task(slot).parent is some(parent)
+          and before.task(parent.slot).serial == parent.serial
+          and before.was_done(parent.slot, finisher, offerer)
+          and not @task(parent.slot).is_in_family()
+      }
+    })
+    // Each child of a task that's gone was done, and is gone too. So that goes for all descendants.
+    and every parent: Slot, child: Slot {
+      if before.task(child).is_child_of(parent) and not @task(parent).is_in_family() {
+        before.was_done(child, finisher, offerer) and not @task(child).is_in_family()
+      }
+    }
+}
+
+// No task is its own ancestor, so each shutdown begins at a task that really has finished.
+proof fn parents_are_older<Value: Owned>(kernel: Kernel<Value>, child: Slot, parent: Slot) {
+  require kernel.is_sound(), kernel.task(child).is_child_of(parent)
+  claim kernel.task(parent).serial < kernel.task(child).serial
+}
+
+spec fn Kernel.has_touched_call(self, server: Slot) -> Bool {
+  any caller: Slot {
+    @task(caller).stage() is :accepted | :requeued and @server_of(caller) == server
+  }
+}
+
+// Whether these tasks include all their descendants, and each has finished or offers to with no
+// call half served.
+spec fn Kernel.is_idle_family(self, family: SpecSet<Slot>) -> Bool {
+  (every slot: Slot {
+    if family.has(slot) {
+      @task(slot).state is :finished | :offering and not @has_touched_call(slot)
+    }
+  })
+    and every parent: Slot, child: Slot {
+      if family.has(parent) and @task(child).is_child_of(parent) { family.has(child) }
+    }
+}
+
+// Servers do end as soon as they may: no request leaves a finished task with an idle family.
+proof fn no_shutdown_is_missed<Value: Owned>(
+  kernel: Kernel<Value>,
+  family: SpecSet<Slot>,
+  top: Slot,
+) {
+  require kernel.is_sound(), kernel.is_idle_family(family), family.has(top)
+  decreases kernel.last_serial - kernel.task(top).serial
+  claim kernel.task(top).state is not :finished and kernel.task(top).is_quiet
+
+  prove every child: Slot {
+    if kernel.task(child).is_child_of(top) { kernel.task(child).is_quiet }
+  } by {
+    parents_are_older(kernel, child, top)
+    no_shutdown_is_missed(kernel, family, child)
+  }
+
+  empty_or_has_key(kernel.task(top).busy_children)
+  debts_are_calls(kernel, top)
+}
