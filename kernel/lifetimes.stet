@@ -47,6 +47,12 @@ pub fn Kernel.add_entry(edit self, server: Task) -> Entry fails Refusal {
 pub fn Kernel.finish(edit self, task: Task) fails Refusal {
   claim never allocates
   claim if fails { identical(self, old self) }
+  claim if (old self).is_sound() {
+    succeeds == ((old self).is_running(task) and not (old self).has_touched_call(task.slot))
+  } by {
+    debts_are_calls(old self, task.slot)
+  }
+
   claim if (old self).is_sound() { @ends_only_when_done(old self, task.slot, none) }
   claim if succeeds and (old self).is_sound() { @task(task.slot).state is :finished | :vacant }
 

@@ -25,6 +25,7 @@ pub fn Kernel.call(edit self, caller: Task, entry: Entry, take value: Value, unt
     fails Refusal {
   claim never allocates
   claim if fails { identical(self, old self) }
+  claim succeeds == (old self).is_running(caller)
 
   // The call starts with the value and the deadline that it was given.
   claim if succeeds and (old self).is_sound() {
@@ -63,6 +64,10 @@ pub fn Kernel.select(edit self, server: Task, arms: [Arm], otherwise: Otherwise 
     fails Refusal {
   claim never allocates
   claim if fails { identical(self, old self) }
+  claim succeeds
+    == ((old self).is_running(server)
+      and (every arm in arms { (old self).is_own_entry(server, arm.entry) })
+      and (otherwise is not :wait or any arm in arms { arm.is_open }))
   claim if (old self).is_sound() { @obeys_conditions(old self, arms) }
   claim if (old self).is_sound() {
     @ends_only_when_done(
@@ -176,6 +181,7 @@ fn Kernel.write_value(edit self, server: Task, take value: Value) fails Refusal 
 pub fn Kernel.reply(edit self, server: Task) fails Refusal {
   claim never allocates
   claim if fails { identical(self, old self) }
+  claim succeeds == (old self).is_in_meeting(server)
   claim if succeeds and (old self).is_sound() {
     (old self).task(server.slot).guest is some(caller)
       and @task(caller).stage() is :served
@@ -193,6 +199,8 @@ pub fn Kernel.reply(edit self, server: Task) fails Refusal {
 pub fn Kernel.forward(edit self, server: Task, entry: Entry) fails Refusal {
   claim never allocates
   claim if fails { identical(self, old self) }
+  claim succeeds
+    == ((old self).is_in_meeting(server) and (old self).entry(entry.slot).serial == entry.serial)
   claim if succeeds and (old self).is_sound() {
     (old self).task(server.slot).guest is some(caller)
       and @task(caller).stage() is :requeued | :accepted

@@ -3,6 +3,18 @@
 
 part of rendezvous
 
+spec fn Kernel.is_running(self, task: Task) -> Bool {
+  @task(task.slot).serial == task.serial and @task(task.slot).state is :running
+}
+
+spec fn Kernel.is_in_meeting(self, server: Task) -> Bool {
+  @is_running(server) and @task(server.slot).guest is not none
+}
+
+spec fn Kernel.is_own_entry(self, server: Task, entry: Entry) -> Bool {
+  @entry(entry.slot).serial == entry.serial and @entry(entry.slot).server == server.slot
+}
+
 // How far a task's call has got.
 spec type Stage = no_call | waiting | accepted | requeued | served | withdrawn
 
