@@ -95,7 +95,7 @@ spec fn Kernel.is_news(self, event: Event<Value>) -> Bool {
 }
 
 // A call that has been accepted can still be served, since its server hasn't ended.
-proof fn accepted_calls_have_servers<Value: Owned>(kernel: Kernel<Value>, caller: Slot) {
+pub proof fn accepted_calls_have_servers<Value: Owned>(kernel: Kernel<Value>, caller: Slot) {
   require kernel.is_sound(), kernel.task(caller).stage() is :accepted | :requeued
   claim kernel.task(kernel.server_of(caller)).state is not :vacant | :finished | :ready(:shut_down)
 }
@@ -190,7 +190,7 @@ spec fn Kernel.ends_only_when_done(
 }
 
 // No task is its own ancestor, so each shutdown begins at a task that really has finished.
-proof fn parents_are_older<Value: Owned>(kernel: Kernel<Value>, child: Slot, parent: Slot) {
+pub proof fn parents_are_older<Value: Owned>(kernel: Kernel<Value>, child: Slot, parent: Slot) {
   require kernel.is_sound(), kernel.task(child).is_child_of(parent)
   claim kernel.task(parent).serial < kernel.task(child).serial
 }
@@ -215,7 +215,7 @@ spec fn Kernel.is_idle_family(self, family: SpecSet<Slot>) -> Bool {
 }
 
 // Servers do end as soon as they may: no request leaves a finished task with an idle family.
-proof fn no_shutdown_is_missed<Value: Owned>(
+pub proof fn no_shutdown_is_missed<Value: Owned>(
   kernel: Kernel<Value>,
   family: SpecSet<Slot>,
   top: Slot,
@@ -227,6 +227,7 @@ proof fn no_shutdown_is_missed<Value: Owned>(
   prove every child: Slot {
     if kernel.task(child).is_child_of(top) { kernel.task(child).is_quiet }
   } by {
+    // A child is younger than its parent, so the recursion ends.
     parents_are_older(kernel, child, top)
     no_shutdown_is_missed(kernel, family, child)
   }

@@ -208,19 +208,11 @@ proof fn debts_are_calls<Value: Owned>(kernel: Kernel<Value>, server: Slot) {
   }
 
   prove every caller: Slot {
-    if kernel.is_serving(server, caller) { task.guest is not none }
-  }
-
-  prove every caller: Slot {
     if task.forwarded.has(caller) { task.forwarded_callers > 0 }
   }
 
   prove if task.guest is some(guest) {
     kernel.is_serving(server, guest) and kernel.has_touched_call(server)
-  }
-
-  prove if task.forwarded_callers > 0 {
-    task.forwarded.has(task.forwarded.keys()[0]) and kernel.has_touched_call(server)
   }
 }
 
