@@ -7,6 +7,11 @@ part of rendezvous
 pub fn Kernel.spawn(edit self, parent: Task? = none) -> Task fails Refusal {
   claim never allocates
   claim if fails { identical(self, old self) }
+  claim if succeeds and (old self).is_sound() {
+    (old self).task(result.slot).state is :vacant
+      and @is_running(result)
+      and @task(result.slot).parent == parent
+  }
 
   if parent is some(task) { _ = @running_slot(task) }
   slot = @queue_links.pop(edit @vacant_tasks) else fail :too_many_tasks
@@ -33,6 +38,9 @@ pub fn Kernel.spawn(edit self, parent: Task? = none) -> Task fails Refusal {
 pub fn Kernel.add_entry(edit self, server: Task) -> Entry fails Refusal {
   claim never allocates
   claim if fails { identical(self, old self) }
+  claim if succeeds and (old self).is_sound() {
+    not (old self).entry(result.slot).is_in_use() and @is_own_entry(server, result)
+  }
 
   owner = @running_slot(server)
   slot = @entry_links.pop(edit @vacant_entries) else fail :too_many_entries
@@ -222,7 +230,6 @@ fn Kernel.close_ended(edit self, server: Slot, edit ended: Chain) {
   }
 
   @sibling_links.remove(edit ended, server)
-
   proof if may_end { consistent_by_parts(self) }
   spec before = self
   prove if may_end { @differs_in_endings(old self) }

@@ -27,6 +27,12 @@ pub fn Kernel.call(edit self, caller: Task, entry: Entry, take value: Value, unt
   claim if fails { identical(self, old self) }
   claim succeeds == (old self).is_running(caller)
 
+  // A call is turned away just if its entry is gone, even if another now has that slot.
+  claim if succeeds and (old self).is_sound() {
+    (@task(caller.slot).state is :ready(:turned_away))
+      == (@entry(entry.slot).serial != entry.serial)
+  }
+
   // The call starts with the value and the deadline that it was given.
   claim if succeeds and (old self).is_sound() {
     task = @task(caller.slot)
@@ -36,8 +42,7 @@ pub fn Kernel.call(edit self, caller: Task, entry: Entry, take value: Value, unt
         and @deadline_of(caller.slot) == until
       :being_served => task.called == entry.slot
       :ready(:timed_out) => until is some(deadline) and deadline <= @now
-      :ready(:turned_away) => @entry(entry.slot).serial != entry.serial
-      else => false
+      else => task.state is :ready(:turned_away)
     }
   }
 

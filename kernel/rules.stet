@@ -107,7 +107,7 @@ spec fn Kernel.has_just_accepted(self, before: Kernel<Value>, caller: Slot) -> B
 }
 
 // A newcomer's ticket is later than all the others, and it keeps that while it waits. Whoever is
-// accepted had an earlier ticket than all who are left at that entry.
+// accepted is accepted where it waited, and had an earlier ticket than all who are left there.
 spec fn Kernel.keeps_arrival_order(self, before: Kernel<Value>) -> Bool {
   (every slot: Slot {
     was = before.task(slot)
@@ -120,6 +120,11 @@ spec fn Kernel.keeps_arrival_order(self, before: Kernel<Value>) -> Bool {
       }
     }
   })
+    and (every slot: Slot {
+      if before.task(slot).state is :queued and @task(slot).stage() is :accepted {
+        @task(slot).called == before.task(slot).called
+      }
+    })
     and every slot: Slot, other: Slot {
       entry = @task(slot).called
       if @has_just_accepted(before, slot) and @task(other).waits_at(entry) {
