@@ -6,7 +6,8 @@
 
 pub module
 
-part kernel/lifetimes, kernel/meetings, kernel/deadlines, kernel/rules, kernel/soundness
+part kernel/lifetimes, kernel/meetings, kernel/deadlines
+part kernel/rules, kernel/soundness, kernel/steps
 
 import ./kernel/chains { Chain, Links, Slot }
 import ./kernel/timers { Timer, Timers }
@@ -73,7 +74,8 @@ pub type Kernel<Value: Owned> {
   timers: Timers,
   last_serial: Int,
 }
-  // `value` only lends a place, so `write_value` stands in for it.
+  // Every request keeps the kernel sound, and keeps the rules in kernel/rules.stet. One that's
+  // excepted has a claim of its own. `value` only lends a place, so `write_value` stands in for it.
   claim every pub method except [value] {
     if (old self).is_sound() { @is_sound() }
   }
@@ -112,6 +114,7 @@ type TaskRecord<Value: Owned> {
   was_forwarded: Bool = false,
   // The caller that this one's server was already serving when it accepted this one.
   outer_guest: Slot? = none,
+  // The ProofOnly fields take no memory. They say what the links and counts beside them stand for.
   depth: ProofOnly<Depth> = proof_only(Depth {}),
 
   // As a server. The guest is the caller in its innermost meeting.
