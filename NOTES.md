@@ -24,4 +24,6 @@
 - A finished task keeps its record until its descendants have ended, and a server that's shut down keeps its own until its event is collected.
 - Scripted tasks all start at tick 0, parents first, and each runs until it waits. The clock only moves when none can run, so a loop that never waits for a later tick stops time.
 - If a scripted select has several accepts for one entry, the first whose condition holds gets the call.
+- A scripted forward leaves only the innermost accept, and the one around it goes on.
+- A scripted call that times out or is turned away leaves its `into` variable alone.
 - Scripts are read by recursion, so one that's nested many thousands of levels deep overflows the stack. The kernel has no such limit.

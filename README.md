@@ -87,12 +87,22 @@ fn main() {
 A call and its reply take about 40 ns, or about 300 ns with a million timed callers waiting (bench/main.stet). A task with one entry takes about 170 bytes. A select looks at each of its arms, a deadline costs the logarithm of how many are set, and making or taking back an offer to end visits the ancestors that it makes idle or busy.
 
 ## What's proved and what's tested
-Proved, for a kernel of Ints and for calls that don't panic:
-- A request that's refused changes nothing.
+Proved of the kernel, after any series of requests:
+- **A call is withdrawn untouched or served to completion.** Once it's accepted it can't time out or be turned away, even if it's forwarded, and its server can't end. Only the server that's in a meeting with it can change its value, which goes back to the task that sent it. A call that's still waiting times out when the clock reaches its deadline, and no sooner.
+- **Callers at one entry are accepted in arrival order, and only while it's open.** Only an arm whose condition holds opens an entry, and only until that select ends. Nobody waits at an open entry, and a select with callers at several takes the one who arrived first.
+- **Servers end together only when their parent has finished, and all its other descendants have finished or are offering to.** A parent that's shut down with them counts as finished. They do end as soon as that's so and none of them has a call that's half served.
+- An event is neither lost nor changed while it waits, and `next` returns it once.
+- A request that's refused changes nothing. `call`, `select`, `reply`, `forward`, `finish` and `advance` are refused only for the reasons that `Refusal` lists.
 - No request that changes the kernel allocates memory.
-- Moving the clock changes no caller's value. That it takes no caller out of a meeting is checked on every call.
-- Of the callers at the heads of a select's queues, the one that it picks is at an open entry, and none at an open entry has an earlier ticket. It picks one if there is one. That queues and tickets follow arrival order, and that the pick is then accepted, are only tested.
 
-Only tested: that a timed call is withdrawn untouched or served to completion, that callers are accepted in order and only at open entries, when servers end, and that everything is reported once. The kernel is compared with a plain model on random requests, and a million tasks are run through the built code. All of `script` is only tested, on examples and on random scripts.
+kernel/rules.stet states the rules, and the claims under `Kernel` apply them to every request, including any that's added later. They rest on kernel/soundness.stet, which says that the queues, the timers and the counts agree with the tasks' states. That's proved of a new kernel, and again after each request.
 
-Indexes and counts are checked at run time. Nothing ties a handle to the kernel that made it, so one from another kernel may panic or name the wrong task.
+Where the proofs stop:
+- They're for a kernel of Ints, and for requests that return. That no request panics or runs forever is only tested. Indexes and counts are checked at run time.
+- They don't say that a server ever replies, since the kernel doesn't prevent deadlock.
+- A condition is the Bool that the runtime gave `select`. Keeping it up to date, by `interrupt`, is the runtime's job.
+- Nothing ties a handle to the kernel that made it, so one from another kernel may panic or name the wrong task.
+
+Only tested:
+- In the kernel: the order of events, that a server which was already waiting gets an event for its meeting, that a waiting caller is turned away only when its server ends, when a select or a sleep runs out, when `spawn` and `add_entry` are refused, and what `interrupt`, `caller`, `waiting_at`, `is_callable` and `next_deadline` return. The kernel is compared with a plain model on random requests, and a million tasks are run through the built code.
+- What `script` does. It's tested on examples, and on random scripts, whose reports are checked against the rules and compared with a plain interpreter's.
