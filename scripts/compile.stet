@@ -103,7 +103,6 @@ fn Compiler.add_steps(edit self, steps: [Step], scope: Scope) fails BadScript {
         @check_amount(amount, scope)
         @emit(:set(variable, amount))
       }
-      // allow(deep-input): it only goes as deep as the script that the caller built.
       :call(call) => @add_call(call, scope)
       :select(accepts, otherwise) => @add_select(accepts, otherwise, scope)
       :answer(amount) => {

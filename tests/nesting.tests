@@ -1,5 +1,5 @@
 // Scripts that are nested too deeply to be read by recursion.
-import ../script { Accept, Call, Script, run }
+import ../script { Accept, Amount, Call, Condition, Script, Step, run }
 
 test "a call is forwarded down a long line of descendants, who then all end" {
   set_time_limit(120s)
@@ -21,4 +21,82 @@ fn stage(number: Int, take accept: Accept) -> Script {
     entries: ["in"],
     steps: [:repeat_while(:always, [:select([accept], :offer_to_end)])],
   }
+}
+
+// Each place where a step holds other steps.
+type StepNest = call | accept | timeout | then | otherwise | repeat | repeat_while
+
+test "steps can nest to any depth" {
+  set_time_limit(120s)
+  nest = each(StepNest.all)
+  var step: Step = :set("x", :number(7))
+  for _ in 0..300_000 {
+    step = match nest {
+      :call => :call(Call { to: "box.closed", timeout: 0, otherwise: [step] })
+      :accept => :select([Accept { entry: "in", body: [step] }], :wait)
+      :timeout => :select([], :timeout(0, [step]))
+      :then => :branch(:always, [step], [])
+      :otherwise => :branch(:unless(:always), [], [step])
+      :repeat => :repeat(1, [step])
+      :repeat_while => :repeat_while(:less(:variable("x"), :number(7)), [step])
+    }
+  }
+
+  expect x_after(step, guests: if nest == :accept { 300_000 } else { 0 }) == 7
+}
+
+test "amounts can nest to any depth" {
+  set_time_limit(120s)
+  (is_sum, is_left) = (each(true, false), each(true, false))
+  var amount: Amount = :number(7)
+  for _ in 0..2_000_000 {
+    amount = match (is_sum, is_left) {
+      (true, true) => :sum(amount, :number(0))
+      (true, false) => :sum(:number(0), amount)
+      (false, true) => :difference(amount, :number(0))
+      (false, false) => :difference(:number(0), amount)
+    }
+  }
+
+  expect x_after(:set("x", amount)) == 7
+}
+
+type ConditionNest = unless | both_left | both_right | either_left | either_right
+
+test "conditions can nest to any depth" {
+  set_time_limit(120s)
+  nest = each(ConditionNest.all)
+  var condition: Condition = :equal(:variable("x"), :number(0))
+  for _ in 0..2_000_000 {
+    condition = match nest {
+      :unless => :unless(condition)
+      :both_left => :both(condition, :always)
+      :both_right => :both(:always, condition)
+      :either_left => :either(condition, :unless(:always))
+      :either_right => :either(:unless(:always), condition)
+    }
+  }
+
+  expect x_after(:branch(condition, [:set("x", :number(7))], [])) == 7
+}
+
+// What main's x is after a step. Each guest calls main once.
+fn x_after(take step: Step, guests: Int = 0) -> Int? {
+  show: Step = :call(Call { to: "box.show", send: :variable("x") })
+  var main = Script { name: "main", entries: ["in"], variables: [("x", 0)], steps: [step, show] }
+  main.children.push(Script {
+    name: "box",
+    entries: ["show", "closed"],
+    steps: [:select([Accept { entry: "show" }], :wait)],
+  })
+
+  for number in 0..guests {
+    main.children.push(Script { name: "guest{number}", steps: [:call(Call { to: "main.in" })] })
+  }
+
+  for (_, what) in run(main).history {
+    if what is :served("main", x) { return x }
+  }
+
+  none
 }
