@@ -26,4 +26,5 @@
 - If a scripted select has several accepts for one entry, the first whose condition holds gets the call.
 - A scripted forward leaves only the innermost accept, and the one around it goes on.
 - A scripted call that times out or is turned away leaves its `into` variable alone.
-- Scripts are read by recursion, so one that's nested many thousands of levels deep overflows the stack. The kernel has no such limit.
+- A script's tasks, steps, amounts and conditions may be nested to any depth.
+- An overflow stops a run, unless it's on the right of a `both` or an `either` that the left side settles.

@@ -1,4 +1,5 @@
 // Checks scripts and flattens them to instructions, so that a waiting task's place is one number.
+// Nothing here recurses, since a script may be nested more deeply than the stack allows.
 
 part of script
 
@@ -23,22 +24,22 @@ type Declared {
 type Label = Int
 
 type Instruction =
-  | set(Text, Amount)
+  | set(Text, Formula)
   // A call that isn't served, or a select that times out, goes on to the next instruction.
   | call(Calling)
   | select(List<Alternative>, Patience)
-  | answer(Amount)
+  | answer(Formula)
   | reply
   | forward(entry: Int, if_forwarded: Label)
   | sleep(Size)
   | jump(Label)
-  | jump_unless(Condition, Label)
+  | jump_unless(Formula, Label)
   | set_counter(counter: Int, times: Size)
   | count_down(counter: Int, if_zero: Label)
   | finish
 
-type Calling { entry: Int, send: Amount, into: Text?, timeout: Size?, if_served: Label }
-type Alternative { entry: Int, when: Condition, body: Label }
+type Calling { entry: Int, send: Formula, into: Text?, timeout: Size?, if_served: Label }
+type Alternative { entry: Int, when: Formula, body: Label }
 type Patience = wait | timeout(Size) | offer_to_end
 
 type Compiler {
@@ -51,16 +52,32 @@ type Compiler {
 type Scope { task: Int, accept_end: Label? = none }
 
 fn compile(root: Script) -> Program fails BadScript {
+  members = list_family(root)
   var compiler = Compiler {}
-  compiler.declare(root, none)
-  compiler.add_task(root)
+  for member in members { compiler.declare(member.script, member.parent) }
+  for task, member in members { compiler.add_task(task, member.script.steps) }
   take compiler.program
+}
+
+type Member { script: read Script, parent: Int? }
+
+// A script and its descendants, in the order that they're declared.
+fn list_family(root: Script) -> List<Member> {
+  var members = List<Member>(), to_do: List<Member> = [Member { script: root, parent: none }]
+  while to_do.pop() is some(member) {
+    for child in reverse member.script.children {
+      to_do.push(Member { script: child, parent: members.size })
+    }
+
+    members.push(member)
+  }
+
+  members
 }
 
 // This pass comes first, so that a step can name an entry that's declared after it.
 fn Compiler.declare(edit self, script: Script, parent: Int?) fails BadScript {
-  number = @program.tasks.size
-  define(edit @task_numbers, script.name, number, script)
+  define(edit @task_numbers, script.name, @program.tasks.size, script)
 
   var entries = Map<Text, Int>(), variables = Map<Text, Int>()
   for entry in script.entries {
@@ -74,7 +91,6 @@ fn Compiler.declare(edit self, script: Script, parent: Int?) fails BadScript {
 
   start = @new_label()
   @program.tasks.push(Declared { name: script.name, parent, entries, variables, start })
-  for child in script.children { @declare(child, number) }
 }
 
 fn define(edit names: Map<Text, Int>, name: Str, value: Int, script: Script) {
@@ -85,137 +101,138 @@ fn define(edit names: Map<Text, Int>, name: Str, value: Int, script: Script) {
   names[name] = value
 }
 
-fn Compiler.add_task(edit self, script: Script) fails BadScript {
-  task = @task_numbers.get(script.name) else panic("every task has been declared")
+// A part of a task's code that's yet to be added.
+type Piece = steps([Step], Scope) | instruction(Instruction) | label(Label)
+
+fn Compiler.add_task(edit self, task: Int, steps: [Step]) fails BadScript {
   @place(@program.tasks[task].start)
-  @add_steps(script.steps, Scope { task })
-  @emit(:finish)
-  for child in script.children { @add_task(child) }
-}
 
-fn Compiler.add_steps(edit self, steps: [Step], scope: Scope) fails BadScript {
-  claim terminates
-
-  for step in steps {
-    match step {
-      :set(variable, amount) => {
-        @check_variable(variable, scope)
-        @check_amount(amount, scope)
-        @emit(:set(variable, amount))
-      }
-      :call(call) => @add_call(call, scope)
-      :select(accepts, otherwise) => @add_select(accepts, otherwise, scope)
-      :answer(amount) => {
-        _ = @accept_end(scope)
-        @check_amount(amount, scope)
-        @emit(:answer(amount))
-      }
-      :forward(to) => @emit(:forward(@entry_named(to, scope), @accept_end(scope)))
-      :sleep(ticks) => @emit(:sleep(ticks))
-      :branch(condition, then, otherwise) => {
-        end = @new_label()
-        @add_guarded(condition, then, end, scope)
-        @add_steps(otherwise, scope)
-        @place(end)
-      }
-      :repeat(times, body) => @add_repeat(times, body, scope)
-      :repeat_while(condition, body) => {
-        top = @new_label()
-        @add_guarded(condition, body, top, scope)
+  // The last of these comes first.
+  var to_do: List<Piece> = [:instruction(:finish), :steps(steps, Scope { task })]
+  while to_do.pop() is some(piece) {
+    match take piece {
+      :instruction(instruction) => @program.code.push(instruction)
+      :label(label) => @place(label)
+      :steps(block, scope) => {
+        if block.is_empty() { continue }
+        to_do.push(:steps(block[1..], scope))
+        var pieces = @pieces_of(block[0], scope)
+        pieces.reverse()
+        to_do.append(pieces)
       }
     }
   }
 }
 
-// Adds steps that run if a condition holds, and then go to `next`.
-fn Compiler.add_guarded(edit self, condition: Condition, steps: [Step], next: Label, scope: Scope)
-    fails BadScript {
-  @check_condition(condition, scope)
-  skipped = @new_label()
-  @emit(:jump_unless(condition, skipped))
-  @add_steps(steps, scope)
-  @emit(:jump(next))
-  @place(skipped)
+// Checks one step, but not the steps inside it, and returns its code in order.
+fn Compiler.pieces_of(edit self, step: Step, scope: Scope) -> List<Piece> fails BadScript {
+  from step
+
+  match step {
+    :set(variable, amount) => {
+      @check_variable(variable, scope)
+      [:instruction(:set(variable, @formula(:amount(amount), scope)))]
+    }
+    :call(call) => @call_pieces(call, scope)
+    :select(accepts, otherwise) => @select_pieces(accepts, otherwise, scope)
+    :answer(amount) => {
+      _ = @accept_end(scope)
+      [:instruction(:answer(@formula(:amount(amount), scope)))]
+    }
+    :forward(to) => [:instruction(:forward(@entry_named(to, scope), @accept_end(scope)))]
+    :sleep(ticks) => [:instruction(:sleep(ticks))]
+    :branch(condition, then, otherwise) => {
+      (skipped, end) = (@new_label(), @new_label())
+      [
+        :instruction(:jump_unless(@formula(:condition(condition), scope), skipped)),
+        :steps(then, scope),
+        :instruction(:jump(end)),
+        :label(skipped),
+        :steps(otherwise, scope),
+        :label(end),
+      ]
+    }
+    :repeat(times, body) => {
+      (counter, top, end) = (@new_counter(), @new_label(), @new_label())
+      [
+        :instruction(:set_counter(counter, times)),
+        :label(top),
+        :instruction(:count_down(counter, end)),
+        :steps(body, scope),
+        :instruction(:jump(top)),
+        :label(end),
+      ]
+    }
+    :repeat_while(condition, body) => {
+      (top, end) = (@new_label(), @new_label())
+      [
+        :label(top),
+        :instruction(:jump_unless(@formula(:condition(condition), scope), end)),
+        :steps(body, scope),
+        :instruction(:jump(top)),
+        :label(end),
+      ]
+    }
+  }
 }
 
-fn Compiler.add_repeat(edit self, times: Size, body: [Step], scope: Scope) fails BadScript {
-  counter = @program.counters
-  @program.counters += 1
-  @emit(:set_counter(counter, times))
-  top = @new_label()
-  end = @new_label()
-  @emit(:count_down(counter, end))
-  @add_steps(body, scope)
-  @emit(:jump(top))
-  @place(end)
-}
+fn Compiler.call_pieces(edit self, call: Call, scope: Scope) -> List<Piece> fails BadScript {
+  from call
 
-fn Compiler.add_call(edit self, call: Call, scope: Scope) fails BadScript {
-  Call { to, send, into, timeout, otherwise } = call
-  @check_amount(send, scope)
+  Call { to, into, timeout, otherwise, .. } = call
+  send = @formula(:amount(call.send), scope)
   if into is some(variable) { @check_variable(variable, scope) }
 
   if_served = @new_label()
-  @emit(:call(Calling { entry: @entry_named(to, scope), send, into, timeout, if_served }))
-  @add_steps(otherwise, scope)
-  @place(if_served)
+  calling = Calling { entry: @entry_named(to, scope), send, into, timeout, if_served }
+  [:instruction(:call(calling)), :steps(otherwise, scope), :label(if_served)]
 }
 
-fn Compiler.add_select(edit self, accepts: [Accept], otherwise: Otherwise, scope: Scope)
-    fails BadScript {
-  var alternatives = List<Alternative>()
+fn Compiler.select_pieces(
+  edit self,
+  accepts: [Accept],
+  otherwise: Otherwise,
+  scope: Scope,
+) -> List<Piece> fails BadScript {
+  from accepts, otherwise
+
+  end = @new_label()
+  var alternatives = List<Alternative>(), bodies = List<Piece>()
   for accept in accepts {
     entry = @program.tasks[scope.task].entries.get(accept.entry)
       else fail @blame(scope, :unknown_entry(accept.entry))
-    @check_condition(accept.when, scope)
-    alternatives.push(Alternative { entry, when: accept.when, body: @new_label() })
+    body = @new_label()
+    alternatives.push(Alternative { entry, when: @formula(:condition(accept.when), scope), body })
+    bodies.append([
+      :instruction(:jump(end)),
+      :label(body),
+      :steps(accept.body, Scope { ..scope, accept_end: end }),
+      :instruction(:reply),
+    ])
   }
 
-  match otherwise {
-    :wait => @emit(:select(alternatives, :wait))
-    :offer_to_end => @emit(:select(alternatives, :offer_to_end))
-    :timeout(ticks, then) => {
-      @emit(:select(alternatives, :timeout(ticks)))
-      @add_steps(then, scope)
-    }
+  var pieces: List<Piece> = match otherwise {
+    :wait => [:instruction(:select(alternatives, :wait))]
+    :offer_to_end => [:instruction(:select(alternatives, :offer_to_end))]
+    :timeout(ticks, then) => [
+      :instruction(:select(alternatives, :timeout(ticks))),
+      :steps(then, scope),
+    ]
   }
 
-  end = @new_label()
-  for at, accept in accepts {
-    @emit(:jump(end))
-    @place(alternatives[at].body)
-    @add_steps(accept.body, Scope { ..scope, accept_end: end })
-    @emit(:reply)
-  }
-
-  @place(end)
+  pieces.append(bodies)
+  pieces.push(:label(end))
+  pieces
 }
 
-fn Compiler.check_condition(self, condition: Condition, scope: Scope) fails BadScript {
-  match condition {
-    :always => {}
-    :less(left, right) | :equal(left, right) => {
-      @check_amount(left, scope)
-      @check_amount(right, scope)
-    }
-    :unless(inner) => @check_condition(inner, scope)
-    :both(left, right) | :either(left, right) => {
-      @check_condition(left, scope)
-      @check_condition(right, scope)
-    }
+fn Compiler.formula(self, term: Term, scope: Scope) -> Formula fails BadScript {
+  formula = flatten(term)
+  for operation in formula {
+    if operation is :variable(name) { @check_variable(name, scope) }
+    if operation is :value { _ = @accept_end(scope) }
   }
-}
 
-fn Compiler.check_amount(self, amount: Amount, scope: Scope) fails BadScript {
-  match amount {
-    :number(_) => {}
-    :variable(name) => @check_variable(name, scope)
-    :value => _ = @accept_end(scope)
-    :sum(left, right) | :difference(left, right) => {
-      @check_amount(left, scope)
-      @check_amount(right, scope)
-    }
-  }
+  formula
 }
 
 fn Compiler.check_variable(self, name: Str, scope: Scope) {
@@ -236,11 +253,14 @@ fn Compiler.blame(self, scope: Scope, take mistake: Mistake) -> BadScript {
   BadScript { task: @program.tasks[scope.task].name, mistake }
 }
 
-fn Compiler.emit(edit self, take instruction: Instruction) { @program.code.push(instruction) }
+fn Compiler.new_counter(edit self) -> Int {
+  @program.counters += 1
+  @program.counters - 1
+}
 
-// A new label is at the next instruction, until `place` moves it.
+// A new label means nothing until it's placed.
 fn Compiler.new_label(edit self) -> Label {
-  @program.positions.push(@program.code.size)
+  @program.positions.push(-1)
   @program.positions.size - 1
 }
 

@@ -205,24 +205,3 @@ fn Machine.name_of(self, program: Program, handle: Task) -> Text {
 fn Machine.deadline_in(self, ticks: Size) -> Int {
   @kernel.now.checked_add(ticks) else fail Overflow {}
 }
-
-fn Machine.amount(self, amount: Amount, task: Int) -> Int fails Overflow | Refusal {
-  match amount {
-    :number(number) => number
-    :variable(name) => @threads[task].variables.get(name) else panic("names have been checked")
-    :value => @kernel.value(@threads[task].handle)
-    :sum(a, b) => @amount(a, task).checked_add(@amount(b, task)) else fail Overflow {}
-    :difference(a, b) => @amount(a, task).checked_sub(@amount(b, task)) else fail Overflow {}
-  }
-}
-
-fn Machine.holds(self, condition: Condition, task: Int) -> Bool fails Overflow | Refusal {
-  match condition {
-    :always => true
-    :less(a, b) => @amount(a, task) < @amount(b, task)
-    :equal(a, b) => @amount(a, task) == @amount(b, task)
-    :unless(inner) => not @holds(inner, task)
-    :both(a, b) => @holds(a, task) and @holds(b, task)
-    :either(a, b) => @holds(a, task) or @holds(b, task)
-  }
-}

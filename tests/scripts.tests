@@ -147,6 +147,20 @@ test x_after {
   [:set("x", :difference(:number(2), :number(5)))]   => -3
 }
 
+test "an overflow in a condition only counts if that part is needed" {
+  huge: Condition = :less(:sum(:number(Int.max_value()), :number(1)), :number(0))
+  (condition, ending): (Condition, script.Ending) = each(
+    (:both(no, huge), :all_ended),
+    (:either(:always, huge), :all_ended),
+    (:both(:always, huge), :overflow("ann")),
+    (:either(no, :unless(huge)), :overflow("ann")),
+    (:both(huge, no), :overflow("ann")),
+    (:either(huge, :always), :overflow("ann")),
+  )
+
+  expect run(task("ann", [:branch(condition, [], [])])).ending == ending
+}
+
 test "a call that isn't served leaves its variable alone" {
   // Nobody accepts at ann.a, and main has finished.
   to = each("ann.a", "main.a")
