@@ -94,6 +94,9 @@ pub type Kernel<Value: Owned> {
   claim every pub method except [value, reply, forward] {
     if (old self).is_sound() { @keeps_meetings(old self, none) }
   }
+  claim every pub method except [value, interrupt] {
+    if (old self).is_sound() { @keeps_selects(old self, none) }
+  }
   claim every pub method except [value, next] {
     if (old self).is_sound() { @keeps_events(old self, none) }
   }

@@ -93,6 +93,15 @@ pub fn Kernel.select(edit self, server: Task, arms: [Arm], otherwise: Otherwise 
     }
   }
 
+  // If nobody is, it waits, gives up or offers to end, as it was asked to.
+  claim if succeeds and (old self).is_sound() {
+    if @task(server.slot).state is :ready(:met) {
+      @task(server.slot).guest is some(guest) and @has_just_accepted(old self, guest)
+    } else {
+      @waits_as_asked(server.slot, otherwise)
+    }
+  }
+
   // While it waits, just the arms whose conditions hold are open.
   claim every entry: Slot {
     if succeeds and (old self).is_sound() and @task(server.slot).state is :selecting | :offering {
@@ -146,6 +155,12 @@ pub fn Kernel.select(edit self, server: Task, arms: [Arm], otherwise: Otherwise 
 // another's conditions read has to interrupt that server, and have it select again.
 pub fn Kernel.interrupt(edit self, server: Task) -> Bool {
   claim never allocates
+  claim result
+    == ((old self).task(server.slot).serial == server.serial
+      and (old self).task(server.slot).state is :selecting | :offering)
+  claim if (old self).is_sound() {
+    @keeps_selects(old self, if result { server.slot } else { none })
+  }
 
   if @task_at(server.slot) != server or not @tasks[server.slot].is_selecting() { return false }
 
@@ -320,6 +335,10 @@ fn Kernel.begin_wait(edit self, server: Slot, arms: [Arm], otherwise: Otherwise)
   spec may_wait = (old self).may_wait(server, arms)
 
   claim if may_wait { @is_sound() }
+  claim if may_wait {
+    @waits_as_asked(server, otherwise) and @keeps_selects(old self, none)
+  }
+
   claim if may_wait {
     @keeps_calls_whole(old self)
       and @keeps_meetings(old self, none)

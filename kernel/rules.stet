@@ -68,6 +68,40 @@ spec fn Kernel.keeps_meetings(self, before: Kernel<Value>, but: Slot?) -> Bool {
   }
 }
 
+// Whether a select that has just begun, and has found no caller, stands as it was asked to.
+spec fn Kernel.waits_as_asked(self, server: Slot, otherwise: Otherwise) -> Bool {
+  state = @task(server).state
+  match otherwise {
+    :wait => state is :selecting and @deadline_of(server) is none
+    :until(deadline) => if deadline <= @now {
+      state is :ready(:woke)
+    } else {
+      state is :selecting and @deadline_of(server) == deadline
+    }
+    :offer_to_end => state is :offering | :ready(:shut_down)
+  }
+}
+
+// A select goes on waiting, with the same open entries, deadline and offer, until it gets a caller
+// or is shut down. It wakes just when its deadline comes, or if it's the one that's interrupted.
+spec fn Kernel.keeps_selects(self, before: Kernel<Value>, interrupted: Slot?) -> Bool {
+  (every slot: Slot {
+    was = before.task(slot)
+    task = @task(slot)
+    if was.state is :selecting | :offering {
+      is_due = before.deadline_of(slot) is some(deadline) and deadline <= @now
+      (task.state is :ready(:woke)) == (is_due or slot == interrupted)
+        and (task.state is :ready(:met | :woke | :shut_down)
+          or (task.state == was.state and @deadline_of(slot) == before.deadline_of(slot)))
+    }
+  })
+    and every entry: Slot {
+      if before.is_open(entry) and @task(before.entry(entry).server).state is not :ready(_) {
+        @is_open(entry)
+      }
+    }
+}
+
 // No event has been dropped or replaced, unless it's this task's.
 spec fn Kernel.keeps_events(self, before: Kernel<Value>, but: Slot?) -> Bool {
   every slot: Slot {
