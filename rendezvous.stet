@@ -85,6 +85,9 @@ pub type Kernel<Value: Owned> {
   claim every pub method except [value] {
     if (old self).is_sound() { @keeps_arrival_order(old self) }
   }
+  claim every pub method except [value] {
+    if (old self).is_sound() { @reports_meetings(old self) }
+  }
   claim every pub method except [value, select] {
     if (old self).is_sound() { @obeys_conditions(old self, []) }
   }

@@ -94,12 +94,8 @@ pub fn Kernel.select(edit self, server: Task, arms: [Arm], otherwise: Otherwise 
   }
 
   // If nobody is, it waits, gives up or offers to end, as it was asked to.
-  claim if succeeds and (old self).is_sound() {
-    if @task(server.slot).state is :ready(:met) {
-      @task(server.slot).guest is some(guest) and @has_just_accepted(old self, guest)
-    } else {
-      @waits_as_asked(server.slot, otherwise)
-    }
+  claim if succeeds and (old self).is_sound() and @task(server.slot).state is not :ready(:met) {
+    @waits_as_asked(server.slot, otherwise)
   }
 
   // While it waits, just the arms whose conditions hold are open.
@@ -238,6 +234,20 @@ pub fn Kernel.forward(edit self, server: Task, entry: Entry) fails Refusal {
   @tasks[caller].was_forwarded = true
   proof if (old self).is_sound() { sound_by_parts(self) }
   prove @task(caller).state is :running and @entry(entry.slot).is_in_use()
+  prove every each: Slot {
+    if (old self).is_sound() { @is_open(each) == (old self).is_open(each) }
+  }
+
+  prove every slot: Slot {
+    was = (old self).task(slot)
+    identical(@task(slot), TaskRecord {
+      ..was,
+      state: if slot == caller { :running } else { was.state },
+      was_forwarded: slot == caller or was.was_forwarded,
+      guest: if slot == server.slot { @task(slot).guest } else { was.guest },
+    })
+  }
+
   if @is_accepting(entry.slot) {
     prove @is_open(entry.slot)
     @meet(caller, entry.slot)
@@ -346,7 +356,9 @@ fn Kernel.begin_wait(edit self, server: Slot, arms: [Arm], otherwise: Otherwise)
   }
 
   claim if may_wait {
-    @keeps_arrival_order(old self) and @obeys_conditions(old self, arms)
+    @keeps_arrival_order(old self)
+      and @obeys_conditions(old self, arms)
+      and @reports_meetings(old self)
   }
 
   claim if may_wait {

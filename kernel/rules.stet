@@ -108,6 +108,7 @@ spec fn Kernel.keeps_events(self, before: Kernel<Value>, but: Slot?) -> Bool {
     if before.task(slot).state is :ready(_) and slot != but {
       @task(slot).state == before.task(slot).state
         and @task(slot).serial == before.task(slot).serial
+        and @task(slot).parent == before.task(slot).parent
     }
   }
 }
@@ -119,7 +120,9 @@ spec fn Kernel.is_news(self, event: Event<Value>) -> Bool {
     :met(entry, caller) => task.state is :ready(:met)
       and @is_serving(event.task.slot, caller.slot)
       and task.guest == caller.slot
+      and @task(caller.slot).serial == caller.serial
       and @task(caller.slot).called == entry.slot
+      and @entry(entry.slot).serial == entry.serial
     :served(value) => task.state is :ready(:served) and identical(task.value, some(value))
     :timed_out(value) => task.state is :ready(:timed_out) and identical(task.value, some(value))
     :turned_away(value) => task.state is :ready(:turned_away) and identical(task.value, some(value))
@@ -138,6 +141,21 @@ spec fn Kernel.has_just_accepted(self, before: Kernel<Value>, caller: Slot) -> B
   was = before.task(caller)
   @task(caller).stage() is :accepted
     and not (was.stage() is :accepted and was.called == @task(caller).called)
+}
+
+// A server gets a `met` event just when it has accepted a caller, and that caller is its guest.
+spec fn Kernel.reports_meetings(self, before: Kernel<Value>) -> Bool {
+  (every caller: Slot {
+    server = @task(@server_of(caller))
+    if @has_just_accepted(before, caller) {
+      server.state is :ready(:met) and server.guest == caller
+    }
+  })
+    and every server: Slot {
+      if @task(server).state is :ready(:met) and before.task(server).state is not :ready(:met) {
+        @task(server).guest is some(guest) and @has_just_accepted(before, guest)
+      }
+    }
 }
 
 // A newcomer's ticket is later than all the others, and it keeps that while it waits. Whoever is
