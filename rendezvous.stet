@@ -88,6 +88,9 @@ pub type Kernel<Value: Owned> {
   claim every pub method except [value] {
     if (old self).is_sound() { @reports_meetings(old self) }
   }
+  claim every pub method except [value] {
+    if (old self).is_sound() { @turns_away_only_at_end(old self) }
+  }
   claim every pub method except [value, select] {
     if (old self).is_sound() { @obeys_conditions(old self, []) }
   }

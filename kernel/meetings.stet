@@ -33,6 +33,11 @@ pub fn Kernel.call(edit self, caller: Task, entry: Entry, take value: Value, unt
       == (@entry(entry.slot).serial != entry.serial)
   }
 
+  // A server that's already waiting gets the call, whatever its deadline.
+  claim if succeeds and (old self).is_sound() and @entry(entry.slot).serial == entry.serial {
+    (@task(caller.slot).stage() is :accepted) == (old self).is_open(entry.slot)
+  }
+
   // The call starts with the value and the deadline that it was given.
   claim if succeeds and (old self).is_sound() {
     task = @task(caller.slot)
@@ -51,6 +56,22 @@ pub fn Kernel.call(edit self, caller: Task, entry: Entry, take value: Value, unt
   @tasks[slot].was_forwarded = false
   proof if (old self).is_sound() { sound_by_parts(self) }
   prove @task(slot).state is :running
+  prove every each: Slot {
+    if (old self).is_sound() { @is_open(each) == (old self).is_open(each) }
+  }
+
+  prove every each: Slot {
+    was = (old self).task(each)
+    identical(
+      @task(each),
+      if each == slot {
+        TaskRecord { ..was, value: @task(slot).value, was_forwarded: false }
+      } else {
+        was
+      },
+    )
+  }
+
   if not @is_callable(entry) {
     @wake(slot, :turned_away)
   } else if @is_accepting(entry.slot) {
@@ -351,6 +372,7 @@ fn Kernel.begin_wait(edit self, server: Slot, arms: [Arm], otherwise: Otherwise)
 
   claim if may_wait {
     @keeps_calls_whole(old self)
+      and @turns_away_only_at_end(old self)
       and @keeps_meetings(old self, none)
       and @keeps_events(old self, none)
   }

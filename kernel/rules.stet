@@ -59,6 +59,23 @@ spec fn Kernel.keeps_calls_whole(self, before: Kernel<Value>) -> Bool {
   }
 }
 
+spec fn TaskRecord.has_ended(self) -> Bool { @state is :finished or not @is_in_family() }
+
+// An entry lasts for as long as its server does, and so does the wait of a caller there.
+spec fn Kernel.turns_away_only_at_end(self, before: Kernel<Value>) -> Bool {
+  (every slot: Slot {
+    was = before.entry(slot)
+    if was.is_in_use() and not @task(was.server).has_ended() {
+      @entry(slot).serial == was.serial and @entry(slot).server == was.server
+    }
+  })
+    and every slot: Slot {
+      if before.task(slot).state is :queued and @task(slot).state is :ready(:turned_away) {
+        @task(before.server_of(slot)).has_ended()
+      }
+    }
+}
+
 // No meeting has ended, unless it's this caller's.
 spec fn Kernel.keeps_meetings(self, before: Kernel<Value>, but: Slot?) -> Bool {
   every slot: Slot {
