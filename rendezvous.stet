@@ -106,6 +106,9 @@ pub type Kernel<Value: Owned> {
   claim every pub method except [value, next] {
     if (old self).is_sound() { @keeps_events(old self, none) }
   }
+  claim every pub method except [value, advance] {
+    if (old self).is_sound() { @now == old @now }
+  }
 
 // Serial numbers are never reused, so a stale handle can't be taken for its slot's next owner. No
 // handle has this one.

@@ -200,6 +200,13 @@ pub fn Kernel.value(self, server: Task) -> edit Value fails Refusal {
 fn Kernel.write_value(edit self, server: Task, take value: Value) fails Refusal {
   claim if (old self).is_sound() { @is_sound() } by { sound_by_parts(self) }
 
+  // The value is that of the caller who'd get the server's next reply.
+  claim succeeds == (old self).is_in_meeting(server)
+  claim if succeeds {
+    (old self).task(server.slot).guest is some(caller)
+      and identical(@task(caller).value, some(value))
+  }
+
   // A server can only touch the value of a call that it has accepted.
   claim every slot: Slot {
     was = (old self).task(slot)
