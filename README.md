@@ -79,7 +79,7 @@ fn main() {
 | `value(server)`, `caller(server)` | Give the value, in place, and the caller of the innermost meeting. |
 | `reply(server)`, `forward(server, entry)` | End that meeting, and complete the call or requeue it. |
 | `sleep(task, until)`, `finish(task)` | Pause or end a task. |
-| `interrupt(server)` | Ends a select early, so that its conditions can be worked out again. |
+| `interrupt(server)` | Ends a select early, so that its conditions can be worked out again. It ends a sleep too. |
 | `next()` | Returns the next task that may run, and why. |
 | `next_deadline()`, `advance(to)` | Say when a wait will next run out, and move the clock. |
 | `waiting_at(entry)`, `is_callable(entry)` | Count an entry's callers, and say whether its server is still there. |
@@ -88,11 +88,13 @@ A call and its reply take about 40 ns, or about 300 ns with a million timed call
 
 ## What's proved and what's tested
 Proved of the kernel, after any series of requests:
-- **A call is withdrawn untouched or served to completion.** Once it's accepted it can't time out or be turned away, even if it's forwarded, and its server can't end. Only the server that's in a meeting with it can change its value, which goes back to the task that sent it. A call that's still waiting times out when the clock reaches its deadline, and no sooner.
-- **Callers at one entry are accepted in arrival order, and only while it's open.** Only an arm whose condition holds opens an entry, and only until that select ends. Nobody waits at an open entry, and a select with callers at several takes the one who arrived first.
+- **A call is withdrawn untouched or served to completion.** Once it's accepted it can't time out or be turned away, even if it's forwarded, and its server can't end. Only the server that's in a meeting with it can change its value, which goes back to the task that sent it. A call that's still waiting times out when the clock reaches its deadline, and no sooner. It's turned away only if its server ends.
+- **Callers at one entry are accepted in arrival order, and only while it's open.** Only an arm whose condition holds opens an entry, and only until that select ends. A call at an open entry is accepted at once, whatever its deadline, and a select with callers at several takes the one who arrived first.
 - **Servers end together only when their parent has finished, and all its other descendants have finished or are offering to.** A parent that's shut down with them counts as finished. They do end as soon as that's so and none of them has a call that's half served.
+- A select that finds no caller waits as it was asked to. It keeps its open entries, and any offer to end, until it gets a caller, reaches its deadline, is interrupted or is shut down. A sleep lasts until its deadline, unless it's interrupted. Only `advance` moves the clock.
+- Each meeting gives its server a `met` event, which names the entry and the caller.
 - An event is neither lost nor changed while it waits, and `next` returns it once.
-- A request that's refused changes nothing. `call`, `select`, `reply`, `forward`, `finish` and `advance` are refused only for the reasons that `Refusal` lists.
+- A request that's refused changes nothing. `call`, `select`, `reply`, `forward`, `sleep`, `finish` and `advance` are refused only for the reasons that `Refusal` lists.
 - No request that changes the kernel allocates memory.
 
 kernel/rules.stet states the rules, and the claims under `Kernel` apply them to every request, including any that's added later. They rest on kernel/soundness.stet, which says that the queues, the timers and the counts agree with the tasks' states. That's proved of a new kernel, and again after each request.
@@ -104,5 +106,5 @@ Where the proofs stop:
 - Nothing ties a handle to the kernel that made it, so one from another kernel may panic or name the wrong task.
 
 Only tested:
-- In the kernel: the order of events, that a server which was already waiting gets an event for its meeting, that a waiting caller is turned away only when its server ends, when a select or a sleep runs out, when `spawn` and `add_entry` are refused, and what `interrupt`, `caller`, `waiting_at`, `is_callable` and `next_deadline` return. The kernel is compared with a plain model on random requests, and a million tasks are run through the built code.
-- What `script` does. It's tested on examples, and on random scripts, whose reports are checked against the rules and compared with a plain interpreter's.
+- In the kernel: the order of events, that nested meetings end innermost first, that a stale handle never reaches a record's new owner, when `spawn` and `add_entry` are refused, which reason a refusal gives, and what `caller`, `waiting_at`, `is_callable` and `next_deadline` return. The kernel is compared with a plain model on random requests, and a million tasks are run through the built code.
+- What `script` does. It's tested on examples, on scripts that are nested 300,000 deep, and on random scripts, whose reports are checked against the rules and compared with a plain interpreter's.
