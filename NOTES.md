@@ -1,12 +1,6 @@
 # Notes
 ## Open questions
-- **What if a server wants to finish while a forwarded caller waits for it?** That call has been touched, so it can't be withdrawn. The server may not finish, and its offer to end doesn't count, until it has served the call or forwarded it again. (Ada would raise an error in the caller.) In a script, a server that runs out of steps while it owes such a call stops the whole run, with a `refused` ending. For the same reason there's no requeue that keeps the deadline running, so a timed call that's forwarded may wait forever.
-- **Do grandchildren count in a shutdown?** The spec's last rule names only children, but it also says "once nobody could call again". So a group waits for every descendant of the parent.
-- **May a task call a server from outside that server's family?** It may, but it doesn't keep the server from ending. Its call is then turned away untouched.
-- **Should a handle from another kernel be refused?** It isn't. Two kernels give out the same handles, so one kernel's acts on the other's task without a warning, or panics. To tell them apart, `Kernel.new` would have to be given an id.
-- **Should a finished task go on using a record?** It does until its descendants have ended, as in Ada. So workers that each spawn a successor and then finish use up `max_tasks`, though only two are ever alive.
-- **Should polling take time in a script?** It takes none. A server that polls with a timeout of 0 stops the clock, and without `max_steps` the run goes on until memory runs out. The alternatives are a default limit, or a tick for each poll.
-- **What is a script?** A value that the importing program builds. There's no text format.
+None.
 
 ## Rules that must always hold
 1. A timed call is either withdrawn untouched or served to completion.
@@ -23,8 +17,16 @@
 - A meeting begins when the kernel pairs the two tasks, however late the runtime collects the event.
 - A server may call, sleep or select inside a meeting. An offer to end doesn't count there.
 - A select whose entries are all closed is refused, unless it has a deadline or offers to end.
+- A server may not finish, and its offer to end doesn't count, while a forwarded caller waits for it. A scripted server that runs out of steps then stops the whole run, with a `refused` ending.
+- A forwarded call has no deadline, so a timed call that's forwarded may wait forever.
+- A group shutdown waits for every descendant of the parent, and not just its children.
+- A task may call a server from outside that server's family, but doesn't keep it from ending. Its call is then turned away untouched.
+- A handle from another kernel isn't refused. It acts on this kernel's task without a warning, or panics.
+- A finished task keeps its record until its descendants have ended.
 - The kernel doesn't prevent deadlock, as when a task calls itself or is forwarded to an entry that never opens. A script's report names the tasks that are stuck.
 - A server that's shut down keeps its record until its event is collected.
+- A script is a value that the importing program builds. There's no text format.
+- Polling takes no time in a script, and a run has no limit unless it's given `max_steps`.
 - Scripted tasks all start at tick 0, parents first, and each runs until it waits. The clock only moves when none can run, so a loop that never waits for a later tick stops time.
 - If a scripted select has several accepts for one entry, the first whose condition holds gets the call.
 - A scripted forward leaves only the innermost accept, and the one around it goes on.

@@ -34,6 +34,8 @@ script.stet lists the steps. demo/main.stet is a bakery with conditions, timeout
 
     stet build demo/main.stet -o tmp/demo && tmp/demo
 
+**Polling stops the clock.** Time only moves when no task can run, and a timeout of 0 takes none. So a task that polls in a loop keeps every sleeper asleep, and the run goes on until memory runs out. Poll with a timeout of at least 1, and give `max_steps` to a script that might never stop.
+
 ## Driving the kernel from your own runtime
 The kernel runs no code and reads no clock. You tell it what a running task does, and ask it who may go on. Values can be of any type that holds no borrows. Threads that share a kernel need a lock around it.
 
@@ -83,6 +85,8 @@ fn main() {
 | `next()` | Returns the next task that may run, and why. |
 | `next_deadline()`, `advance(to)` | Say when a wait will next run out, and move the clock. |
 | `waiting_at(entry)`, `is_callable(entry)` | Count an entry's callers, and say whether its server is still there. |
+
+**A finished task keeps its record** until all its descendants have ended, so leave room for those in `max_tasks`. Workers that each spawn a successor and then finish will use it up, though only two are ever alive. Have one lasting parent spawn them all instead.
 
 A call and its reply take about 40 ns, or about 300 ns with a million timed callers waiting (bench/main.stet). A task with one entry takes about 170 bytes. A select looks at each of its arms, a deadline costs the logarithm of how many are set, and making or taking back an offer to end visits the ancestors that it makes idle or busy.
 
