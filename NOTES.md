@@ -3,13 +3,15 @@
 None.
 
 ## Rules that must always hold
-1. A timed call is either withdrawn untouched or served to completion.
-2. Callers at one entry are accepted in the order that they arrived there.
+1. A call, whether timed, cancelled or neither, is either withdrawn untouched or served to completion.
+2. Callers at one entry are accepted in the order that they arrived there, whoever else is withdrawn.
 3. A caller is accepted only while the entry's condition holds.
 4. Servers end together only when their parent has finished and all its other children are finished or offering to.
 5. Every meeting, timeout and shutdown is reported exactly once, and a value goes back only to the caller that sent it.
 6. The kernel takes no more memory once it has been made.
 7. A request that's refused changes nothing.
+8. Only a marked task is told that it's cancelled, and only once.
+9. A marked task that hasn't been told is never left in a select, a sleep or an untouched call, unless it's being held back.
 
 ## Other rules
 - A select with callers at several open entries takes the one who arrived first. A forwarded caller arrives anew.
@@ -33,3 +35,15 @@ None.
 - A scripted call that times out or is turned away leaves its `into` variable alone.
 - A script's tasks, steps, amounts and conditions may be nested to any depth.
 - An overflow stops a run, unless it's on the right of a `both` or an `either` that the left side settles.
+
+### Cancelling
+- Cancelling marks a task and all its descendants, even below one that has finished. It's never refused, and a stale handle does nothing.
+- A task is marked once in its life, so cancelling again only reaches those that are still unmarked. A child starts marked just when its parent is marked and not yet told.
+- A marked task is told at once if it's in a select, a sleep or an untouched call. Otherwise it's told in place of its next call, select or sleep that isn't refused, even if the other side is ready or has ended. A call's value comes back in the event.
+- An event that's already waiting is delivered unchanged, and a task that finishes first is never told.
+- A server is held back while it's in a meeting or a forwarded caller waits for it. Until then it calls, sleeps and accepts as usual.
+- A task's entries go when it's told, as if it had finished. After that it's like any other task: it holds off a shutdown until it finishes or offers to end, and any entries that it adds stay, even if it's cancelled again.
+- One cancellation tells a parent, and then its children oldest first, each followed by its descendants. Only then are the remaining callers turned away, server by server in that order.
+- A scripted cancel doesn't wait, and is in the history even if its task has ended.
+- A scripted task that's told drops its other steps and any fallback, runs its cleanup with its variables as they stand, and finishes. Otherwise cleanup never runs.
+- Cancelling an unknown task, or a select anywhere in cleanup, is a mistake that's found before the run.
