@@ -66,7 +66,7 @@ fn main() {
         Console.print(text)
         kernel.finish(parent)
       }
-      :timed_out(_) | :turned_away(_) | :woke => kernel.finish(event.task)
+      :timed_out(_) | :turned_away(_) | :woke | :cancelled(_) => kernel.finish(event.task)
       :shut_down(_) => Console.print("the server has ended")
     }
   }
@@ -76,15 +76,18 @@ fn main() {
 | Call | What it does |
 |-|-|
 | `spawn(parent)`, `add_entry(server)` | Take a record from the fixed tables. Records are reused, and a stale handle never reaches the new owner. |
-| `call(caller, entry, value, until)` | Waits to be `served`, `timed_out` or `turned_away`. Each gives the value back. |
+| `call(caller, entry, value, until)` | Waits to be `served`, `timed_out`, `turned_away` or `cancelled`. Each gives the value back. |
 | `select(server, [entry.when(condition), …], otherwise)` | Accepts one call. With no caller it can `:wait`, wait `:until` a time, or `:offer_to_end`. |
 | `value(server)`, `caller(server)` | Give the value, in place, and the caller of the innermost meeting. |
 | `reply(server)`, `forward(server, entry)` | End that meeting, and complete the call or requeue it. |
 | `sleep(task, until)`, `finish(task)` | Pause or end a task. |
 | `interrupt(server)` | Ends a select early, so that its conditions can be worked out again. It ends a sleep too. |
+| `cancel(task)` | Marks a task and all its descendants, so that each gets one `cancelled` event. |
 | `next()` | Returns the next task that may run, and why. |
 | `next_deadline()`, `advance(to)` | Say when a wait will next run out, and move the clock. |
-| `waiting_at(entry)`, `is_callable(entry)` | Count an entry's callers, and say whether its server is still there. |
+| `waiting_at(entry)`, `is_callable(entry)` | Count an entry's callers, and say whether it's still there. |
+
+**Cancelling lets a task clean up, and never breaks a call.** The `cancelled` event ends a select, a sleep or a call that no server has touched. A marked task that isn't in one is told in place of its next, so one that never waits again is never told. An accepted call is still served, and a server isn't told while it's in a meeting or a forwarded caller waits for it. Once a task is told its entries are gone, but it can call and sleep as usual, and it's up to the runtime to `finish` it. NOTES.md has the exact rules.
 
 **A finished task keeps its record** until all its descendants have ended, so leave room for those in `max_tasks`. Workers that each spawn a successor and then finish will use it up, though only two are ever alive. Have one lasting parent spawn them all instead.
 

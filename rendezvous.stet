@@ -6,7 +6,7 @@
 
 pub module
 
-part kernel/lifetimes, kernel/meetings, kernel/deadlines
+part kernel/lifetimes, kernel/meetings, kernel/deadlines, kernel/cancellation
 part kernel/rules, kernel/soundness, kernel/steps
 
 import ./kernel/chains { Chain, Links, Slot }
@@ -33,13 +33,17 @@ pub type Cause<Value: Owned> =
   | served(Value)
   // The task's call wasn't accepted by its deadline. No server has seen the value.
   | timed_out(Value)
-  // The server ended without accepting the task's call. No server has seen the value.
+  // The server ended, or was told that it's cancelled, without accepting the task's call. No server
+  // has seen the value.
   | turned_away(Value)
   // The task's select or sleep has ended without a caller, at its deadline or by `interrupt`.
   | woke
   // The task's offer to end was taken, so it's gone. The events of one parent's servers come in a
   // row. The parent is gone too, and a new task may already have its slot.
   | shut_down(parent: Task)
+  // The task is no longer wanted, and should clean up and finish. Its entries are gone. If this
+  // ends a call, it has the value, which no server has seen.
+  | cancelled(Value?)
 
 // Why the kernel refused a request. A refusal changes nothing.
 pub table Refusal   | message: Str {
@@ -119,6 +123,7 @@ type TaskRecord<Value: Owned> {
   state: State = :vacant,
   // The serial number of the task's latest wait. A lower one began earlier.
   ticket: Int = no_serial,
+  cancellation: Cancellation = :unmarked,
 
   // As a caller. The value stays here for the whole call, which is why no buffer is needed.
   value: Value? = none,
@@ -160,7 +165,10 @@ type State =
   | finished
 
 // A Cause without its details, which stay in the records until `next` collects them.
-type Wakeup = met | served | timed_out | turned_away | woke | shut_down
+type Wakeup = met | served | timed_out | turned_away | woke | shut_down | cancelled | call_cancelled
+
+// A task only ever moves forward through these.
+type Cancellation = unmarked | marked | told
 
 type EntryRecord {
   serial: Int = no_serial,
@@ -223,6 +231,8 @@ pub fn Kernel.next(edit self) -> Event<Value>? {
       @vacate(slot)
       :shut_down(parent)
     }
+    :cancelled => :cancelled(none)
+    :call_cancelled => :cancelled(some(@take_value(slot)))
   }
 
   proof if (old self).is_sound() { sound_by_parts(self) }

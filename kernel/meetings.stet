@@ -72,7 +72,9 @@ pub fn Kernel.call(edit self, caller: Task, entry: Entry, take value: Value, unt
     )
   }
 
-  if not @is_callable(entry) {
+  if @tasks[slot].must_be_told() {
+    @tell_instead(slot, :call_cancelled)
+  } else if not @is_callable(entry) {
     @wake(slot, :turned_away)
   } else if @is_accepting(entry.slot) {
     prove @is_open(entry.slot)
@@ -130,6 +132,11 @@ pub fn Kernel.select(edit self, server: Task, arms: [Arm], otherwise: Otherwise 
   slot = @running_slot(server)
   if not arms.all(arm => @belongs_to(arm.entry, slot)) { fail :not_own_entry }
   if otherwise is :wait and not arms.any(arm => arm.is_open) { fail :no_open_entry }
+
+  if @tasks[slot].must_be_told() {
+    @tell_instead(slot, :cancelled)
+    return
+  }
 
   prove every arm in arms {
     @entry(arm.entry.slot).is_in_use() and @entry(arm.entry.slot).server == slot
@@ -290,7 +297,7 @@ pub fn Kernel.waiting_at(self, entry: Entry) -> Int {
   if @is_callable(entry) { @entries[entry.slot].callers.size } else { 0 }
 }
 
-// Whether an entry's server has yet to end.
+// Whether an entry is still there. It goes when its server ends or is told that it's cancelled.
 pub fn Kernel.is_callable(self, entry: Entry) -> Bool {
   @entries[entry.slot].serial == entry.serial
 }

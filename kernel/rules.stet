@@ -145,6 +145,9 @@ spec fn Kernel.is_news(self, event: Event<Value>) -> Bool {
     :turned_away(value) => task.state is :ready(:turned_away) and identical(task.value, some(value))
     :woke => task.state is :ready(:woke)
     :shut_down(parent) => task.state is :ready(:shut_down) and task.parent == parent
+    :cancelled(none) => task.state is :ready(:cancelled)
+    :cancelled(some(value)) =>
+      task.state is :ready(:call_cancelled) and identical(task.value, some(value))
   }
 }
 
