@@ -2,7 +2,7 @@
 // every refusal and event. Many tasks are running at once, and events are often collected late.
 import random
 import rendezvous { Cause, Entry, Kernel, Otherwise, Refusal, Task }
-import ./model { Model, ModelTask, Outcome }
+import ./model { Model, Outcome }
 
 const max_tasks = 8
 const max_entries = 6
@@ -25,6 +25,7 @@ table Request | weight: F64 {
   forward     | 2.0
   finish      | 2.0
   interrupt   | 1.5
+  cancel      | 1.0
   advance     | 1.0
   next        | 8.0
 }
@@ -32,7 +33,8 @@ table Request | weight: F64 {
 test "the kernel does just what the plain model does" (seed: u64) {
   set_time_limit(120s)
   var pair = Pair { rng: random.new(seed), kernel: Kernel(max_tasks, max_entries) }
-  weights = Request.all.map(request => request.weight * (0.5 + pair.rng.float()))
+  var weights = Request.all.map(request => request.weight * (0.5 + pair.rng.float()))
+  weights[Int(Request.cancel)] *= each(0.0, 1.0)
   pair.spawn(none)
   for _ in 0..300 {
     request = Request.all[pair.rng.weighted(weights) else panic("the weights are positive")]
@@ -54,6 +56,7 @@ fn Pair.make(edit self, request: Request, task: Int) {
     :forward => if @pick_entry() is some(entry) { @forward(task, entry) }
     :finish => @finish(task)
     :interrupt => @interrupt(@rng.below(@tasks.size))
+    :cancel => @cancel(@rng.below(@tasks.size))
     :advance => {
       @model.now += @rng.below(3)
       @kernel.advance(@model.now)
@@ -106,12 +109,13 @@ fn Pair.spawn(edit self, parent: Int?) {
   handle = parent.map(id => @tasks[id])
   is_full = @model.records_in_use() == max_tasks
   if @ask(parent, [(is_full, :too_many_tasks)], (edit p) => p.tasks.push(p.kernel.spawn(handle))) {
-    @model.tasks.push(ModelTask { parent })
+    @model.spawn(parent)
   }
 }
 
 fn Pair.add_entry(edit self, server: Int) {
-  is_full = @model.server_of.count(id => @model.tasks[id].phase != :ended) == max_entries
+  in_use = List.filled_by(@entries.size, id => id).count(id => @model.is_callable(id))
+  is_full = in_use == max_entries
   is_granted = @ask(server, [(is_full, :too_many_entries)], (edit p) => {
     p.entries.push(p.kernel.add_entry(p.tasks[server]))
   })
@@ -129,8 +133,8 @@ fn Pair.call(edit self, caller: Int, entry: Int) {
 
 fn Pair.select(edit self, server: Int) {
   var listed = List<Int>()
-  for entry, owner in @model.server_of {
-    if @rng.chance(if owner == server { 0.9 } else { 0.01 }) { listed.push(entry) }
+  for entry in 0..@entries.size {
+    if @rng.chance(if @is_own(entry, server) { 0.9 } else { 0.01 }) { listed.push(entry) }
   }
 
   @rng.shuffle(edit listed)
@@ -143,13 +147,17 @@ fn Pair.select(edit self, server: Int) {
   }
 
   reasons = [
-    (listed.any(entry => @model.server_of[entry] != server), Refusal.not_own_entry),
+    (listed.any(entry => not @is_own(entry, server)), Refusal.not_own_entry),
     (open.is_empty() and otherwise == :wait, Refusal.no_open_entry),
   ]
 
   if @ask(server, reasons, (edit p) => p.kernel.select(p.tasks[server], arms, otherwise)) {
     @model.select(server, open, until, otherwise == :offer_to_end)
   }
+}
+
+fn Pair.is_own(self, entry: Int, server: Int) -> Bool {
+  @model.server_of[entry] == server and @model.is_callable(entry)
 }
 
 fn Pair.reply(edit self, server: Int) {
@@ -191,6 +199,11 @@ fn Pair.interrupt(edit self, task: Int) {
   if is_selecting { @model.tell(task, :woke) }
 }
 
+fn Pair.cancel(edit self, task: Int) {
+  @kernel.cancel(@tasks[task])
+  @model.cancel(task)
+}
+
 // Compares one event, if there is one. A server leaves a mark on each value that it meets.
 fn Pair.next(edit self) -> Bool {
   event = @kernel.next()
@@ -217,6 +230,7 @@ fn Pair.cause_for(self, outcome: Outcome) -> Cause<Int> {
     :turned_away(value) => :turned_away(value)
     :woke => :woke
     :shut_down(parent) => :shut_down(@tasks[parent])
+    :cancelled(value) => :cancelled(value)
   }
 }
 

@@ -8,6 +8,7 @@ pub type Outcome =
   | turned_away(Int)
   | woke
   | shut_down(parent: Int)
+  | cancelled(Int?)
 
 pub type Phase = running | calling | selecting | has_news | ended
 
@@ -16,6 +17,8 @@ pub data ModelTask {
   phase: Phase = :running,
   open: List<Int> = [],
   offers_to_end: Bool = false,
+  is_marked: Bool = false,
+  is_told: Bool = false,
 }
 
 pub data ModelCall { caller: Int, entry: Int, value: Int, is_touched: Bool = false }
@@ -24,6 +27,8 @@ pub data Model {
   now: Int = 0,
   tasks: List<ModelTask> = [],
   server_of: List<Int> = [],
+  // The entries that their servers had when they were told of a cancellation.
+  lost_entries: Set<Int> = Set(),
   // Each of these is oldest first.
   waiting: List<ModelCall> = [],
   meetings: List<ModelCall> = [],
@@ -31,16 +36,54 @@ pub data Model {
   news: List<(Int, Outcome)> = [],
 }
 
+pub fn Model.spawn(edit self, parent: Int?) {
+  is_marked = parent is some(id) and @tasks[id].is_marked and not @tasks[id].is_told
+  @tasks.push(ModelTask { parent, is_marked })
+}
+
 pub fn Model.call(edit self, caller: Int, entry: Int, value: Int, until: Int?) {
   @tasks[caller].phase = :calling
   @waiting.push(ModelCall { caller, entry, value })
   if until is some(deadline) { @deadlines.push((caller, deadline)) }
-  if not @is_callable(entry) { @turn_away_callers(@server_of[entry]) }
+  @tell_the_marked([caller])
+  @turn_away_callers(@server_of[entry])
 }
 
 pub fn Model.select(edit self, server: Int, open: [Int], until: Int?, offers_to_end: Bool) {
   @tasks[server] = ModelTask { ..@tasks[server], phase: :selecting, open: copy open, offers_to_end }
   if until is some(deadline) { @deadlines.push((server, deadline)) }
+  @tell_the_marked([server])
+}
+
+pub fn Model.cancel(edit self, top: Int) {
+  members = @family_by_branch(top)
+  for id in members { @tasks[id].is_marked = true }
+  @tell_the_marked(members)
+}
+
+// Tells those of these tasks that may be told now, and then turns their callers away.
+fn Model.tell_the_marked(edit self, ids: [Int]) {
+  told = ids.filter(id => @is_due_to_be_told(id))
+  for id in told {
+    call = @waiting.find_where(call => call.caller == id)
+    value: Int? = if call is some(at) { @withdraw(at) } else { none }
+    @tell(id, :cancelled(value))
+    @tasks[id].is_told = true
+    for entry, server in @server_of {
+      if server == id { @lost_entries.add(entry) }
+    }
+  }
+
+  for id in told { @turn_away_callers(id) }
+}
+
+fn Model.is_due_to_be_told(self, id: Int) -> Bool {
+  task = @tasks[id]
+  is_in_untouched_call = @waiting.any(call => call.caller == id and not call.is_touched)
+  task.is_marked
+    and not task.is_told
+    and (task.phase == :selecting or is_in_untouched_call)
+    and not @has_touched_call(id)
 }
 
 pub fn Model.finish(edit self, task: Int) {
@@ -61,7 +104,9 @@ pub fn Model.tell(edit self, task: Int, outcome: Outcome) {
   @news.push((task, outcome))
 }
 
-pub fn Model.is_callable(self, entry: Int) -> Bool { @tasks[@server_of[entry]].phase != :ended }
+pub fn Model.is_callable(self, entry: Int) -> Bool {
+  @tasks[@server_of[entry]].phase != :ended and not @lost_entries.has(entry)
+}
 
 pub fn Model.innermost_meeting(self, server: Int) -> Int? {
   @meetings.find_last_where(call => @server_of[call.entry] == server)
@@ -104,6 +149,9 @@ pub fn Model.apply_rules(edit self) {
       @shut_down_family(task)
     }
   }
+
+  // Nothing is left to tell, however a task came to be waiting or stopped being held back.
+  for task in 0..@tasks.size { expect not @is_due_to_be_told(task) }
 }
 
 fn Model.is_welcome(self, call: ModelCall) -> Bool {
@@ -137,6 +185,13 @@ fn Model.family(self, top: Int) -> List<Int> {
   members
 }
 
+// The same, with each child followed by its own descendants.
+fn Model.family_by_branch(self, top: Int) -> List<Int> {
+  var members: List<Int> = [top]
+  for child in @children(top) { members += @family_by_branch(child) }
+  members
+}
+
 fn Model.shut_down_family(edit self, top: Int) {
   for parent in @family(top) {
     @turn_away_callers(parent)
@@ -146,9 +201,10 @@ fn Model.shut_down_family(edit self, top: Int) {
   }
 }
 
+// Empties the queues of a server's entries that have gone.
 fn Model.turn_away_callers(edit self, server: Int) {
   for entry in 0..@server_of.size {
-    if @server_of[entry] != server { continue }
+    if @server_of[entry] != server or @is_callable(entry) { continue }
     while @waiting.find_where(call => call.entry == entry) is some(at) {
       caller = @waiting[at].caller
       @tell(caller, :turned_away(@withdraw(at)))
