@@ -1,7 +1,7 @@
 // Times the kernel on a few loads, and panics if one gives a wrong answer. The argument is how many
 // tasks there are in a crowd.
 import random
-import rendezvous { Kernel, Task }
+import rendezvous { Event, Kernel, Task }
 
 // One caller and one server, over and over.
 fn ping_pong(edit kernel: Kernel<Int>, rounds: Int) {
@@ -54,6 +54,39 @@ fn shutdown(edit kernel: Kernel<Int>, servers: Int, is_deep: Bool) {
   for _ in 0..servers { insist(kernel.next()?.cause is some(:shut_down(_))) }
 }
 
+// A crowd of sleepers are cancelled at once, either as siblings or as one line of descendants.
+fn cancel_crowd(edit kernel: Kernel<Int>, sleepers: Int, is_deep: Bool) {
+  var tasks: List<Task> = [kernel.spawn()]
+  for at in 1..sleepers {
+    tasks.push(kernel.spawn(tasks[if is_deep { at - 1 } else { 0 }]))
+  }
+
+  for task in tasks { kernel.sleep(task, 9) }
+
+  kernel.cancel(tasks[0])
+  for task in tasks {
+    insist(kernel.next() == Event { task, cause: :cancelled(none) })
+  }
+
+  insist(kernel.next() is none and kernel.next_deadline() is none)
+}
+
+// A line of servers are cancelled one by one from the bottom, which has to be quick however many
+// others the kernel has. Each turns away the same caller.
+fn cancel_each(edit kernel: Kernel<Int>, servers: Int) {
+  caller = kernel.spawn()
+  var line: List<Task> = [kernel.spawn()]
+  for at in 1..servers { line.push(kernel.spawn(line[at - 1])) }
+
+  for server in reverse line {
+    kernel.call(caller, kernel.add_entry(server), 1)
+    kernel.sleep(server, 9)
+    kernel.cancel(server)
+    insist(kernel.next()?.task == server and kernel.next()?.cause == :turned_away(1))
+    kernel.finish(server)
+  }
+}
+
 fn serve(edit kernel: Kernel<Int>, server: Task, sent: Int) {
   insist(kernel.next()?.task == server)
   kernel.value(server) += 1
@@ -87,5 +120,8 @@ fn main() -> u8 {
   time("timed calls in one crowd", size, (edit kernel) => timed_crowd(edit kernel, size))
   time("servers in a wide family", size, (edit kernel) => shutdown(edit kernel, size, false))
   time("servers in a deep family", size, (edit kernel) => shutdown(edit kernel, size, true))
+  time("cancelled in a wide family", size, (edit kernel) => cancel_crowd(edit kernel, size, false))
+  time("cancelled in a deep family", size, (edit kernel) => cancel_crowd(edit kernel, size, true))
+  time("cancelled one by one", size, (edit kernel) => cancel_each(edit kernel, size))
   0
 }
