@@ -34,6 +34,8 @@ script.stet lists the steps. demo/main.stet is a bakery with conditions, timeout
 
     stet build demo/main.stet -o tmp/demo && tmp/demo
 
+The step `:cancel("name")` cancels a task and its descendants. A task that's told drops its other steps, runs its script's `cleanup`, and finishes.
+
 **Polling stops the clock.** Time only moves when no task can run, and a timeout of 0 takes none. So a task that polls in a loop keeps every sleeper asleep, and the run goes on until memory runs out. Poll with a timeout of at least 1, and give `max_steps` to a script that might never stop.
 
 ## Driving the kernel from your own runtime

@@ -14,6 +14,9 @@ pub data Script {
   variables: List<(Text, Int)> = [],
   steps: List<Step> = [],
   children: List<Script> = [],
+  // What the task does, in place of its other steps, if it's told that it's cancelled. Its entries
+  // are gone by then, so this can't have a select.
+  cleanup: List<Step> = [],
 }
 
 pub type Step =
@@ -29,6 +32,8 @@ pub type Step =
   | branch(Condition, then: List<Step>, otherwise: List<Step>)
   | repeat(times: Size, List<Step>)
   | repeat_while(Condition, List<Step>)
+  // Cancels a task and its descendants, and doesn't wait for them. It may name its own task.
+  | cancel(task: Text)
 
 pub data Call {
   to: Text,
@@ -71,6 +76,8 @@ pub type Mistake =
   | unknown_entry(Text)
   | unknown_variable(Text)
   | outside_accept
+  | unknown_task(Text)
+  | select_in_cleanup
 
 BadScript is Shown {
   fn text(self) -> Text {
@@ -79,6 +86,8 @@ BadScript is Shown {
       :unknown_entry(name) => "{@task}: there's no entry called {name}"
       :unknown_variable(name) => "{@task}: there's no variable called {name}"
       :outside_accept => "{@task}: value, answer and forward only work inside an accept"
+      :unknown_task(name) => "{@task}: there's no task called {name}"
+      :select_in_cleanup => "{@task}: cleanup can't have a select"
     }
   }
 }

@@ -23,6 +23,25 @@ test mistake_in {
   :forward("main.mine")                            => :outside_accept
   :set("y", :number(1))                            => :unknown_variable("y")
   :set("x", :sum(:number(1), :variable("y")))      => :unknown_variable("y")
+  :cancel("main")                                  => none
+  :cancel("other")                                 => none
+  :cancel("other.theirs")                          => :unknown_task("other.theirs")
+}
+
+test "a mistake in cancelling or cleaning up names its task" {
+  select: Step = :select([], :timeout(1, []))
+  (steps, cleanup, message): (List<Step>, List<Step>, Text) = each(
+    ([:cancel("nobody")], [], "w: there's no task called nobody"),
+    ([], [:cancel("nobody")], "w: there's no task called nobody"),
+    ([], [select], "w: cleanup can't have a select"),
+    ([], [:branch(:always, [], [select])], "w: cleanup can't have a select"),
+    ([], [:repeat(0, [select])], "w: cleanup can't have a select"),
+    ([], [:call(Call { to: "w.e", otherwise: [select] })], "w: cleanup can't have a select"),
+    ([], [:forward("w.e")], "w: value, answer and forward only work inside an accept"),
+  )
+
+  root = Script { name: "main", children: [Script { name: "w", entries: ["e"], steps, cleanup }] }
+  expect run(root) fails BadScript { task, mistake } and "{BadScript { task, mistake }}" == message
 }
 
 test "a condition can't read the value of the call that it guards" {

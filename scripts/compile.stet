@@ -19,6 +19,7 @@ type Declared {
   entries: Map<Text, Int>,
   variables: Map<Text, Int>,
   start: Label,
+  cleanup: Label,
 }
 
 type Label = Int
@@ -32,6 +33,7 @@ type Instruction =
   | reply
   | forward(entry: Int, if_forwarded: Label)
   | sleep(Size)
+  | cancel(task: Int)
   | jump(Label)
   | jump_unless(Formula, Label)
   | set_counter(counter: Int, times: Size)
@@ -49,13 +51,13 @@ type Compiler {
 }
 
 // Where a step stands: in which task, and inside which accept, if any.
-type Scope { task: Int, accept_end: Label? = none }
+type Scope { task: Int, accept_end: Label? = none, is_cleanup: Bool = false }
 
 fn compile(root: Script) -> Program fails BadScript {
   members = list_family(root)
   var compiler = Compiler {}
   for member in members { compiler.declare(member.script, member.parent) }
-  for task, member in members { compiler.add_task(task, member.script.steps) }
+  for task, member in members { compiler.add_task(task, member.script) }
   take compiler.program
 }
 
@@ -89,8 +91,8 @@ fn Compiler.declare(edit self, script: Script, parent: Int?) fails BadScript {
 
   for (name, value) in script.variables { define(edit variables, name, value, script) }
 
-  start = @new_label()
-  @program.tasks.push(Declared { name: script.name, parent, entries, variables, start })
+  (start, cleanup) = (@new_label(), @new_label())
+  @program.tasks.push(Declared { name: script.name, parent, entries, variables, start, cleanup })
 }
 
 fn define(edit names: Map<Text, Int>, name: Str, value: Int, script: Script) {
@@ -104,11 +106,18 @@ fn define(edit names: Map<Text, Int>, name: Str, value: Int, script: Script) {
 // A part of a task's code that's yet to be added.
 type Piece = steps([Step], Scope) | instruction(Instruction) | label(Label)
 
-fn Compiler.add_task(edit self, task: Int, steps: [Step]) fails BadScript {
+fn Compiler.add_task(edit self, task: Int, script: Script) fails BadScript {
   @place(@program.tasks[task].start)
 
   // The last of these comes first.
-  var to_do: List<Piece> = [:instruction(:finish), :steps(steps, Scope { task })]
+  var to_do: List<Piece> = [
+    :instruction(:finish),
+    :steps(script.cleanup, Scope { task, is_cleanup: true }),
+    :label(@program.tasks[task].cleanup),
+    :instruction(:finish),
+    :steps(script.steps, Scope { task }),
+  ]
+
   while to_do.pop() is some(piece) {
     match take piece {
       :instruction(instruction) => @program.code.push(instruction)
@@ -141,6 +150,7 @@ fn Compiler.pieces_of(edit self, step: Step, scope: Scope) -> List<Piece> fails 
     }
     :forward(to) => [:instruction(:forward(@entry_named(to, scope), @accept_end(scope)))]
     :sleep(ticks) => [:instruction(:sleep(ticks))]
+    :cancel(name) => [:instruction(:cancel(@task_named(name, scope)))]
     :branch(condition, then, otherwise) => {
       (skipped, end) = (@new_label(), @new_label())
       [
@@ -196,6 +206,8 @@ fn Compiler.select_pieces(
 ) -> List<Piece> fails BadScript {
   from accepts, otherwise
 
+  if scope.is_cleanup { fail @blame(scope, :select_in_cleanup) }
+
   end = @new_label()
   var alternatives = List<Alternative>(), bodies = List<Piece>()
   for accept in accepts {
@@ -239,6 +251,10 @@ fn Compiler.check_variable(self, name: Str, scope: Scope) {
   if not @program.tasks[scope.task].variables.has(name) {
     fail @blame(scope, :unknown_variable(name))
   }
+}
+
+fn Compiler.task_named(self, name: Str, scope: Scope) -> Int {
+  @task_numbers.get(name) else fail @blame(scope, :unknown_task(name))
 }
 
 fn Compiler.entry_named(self, name: Str, scope: Scope) -> Int {

@@ -95,6 +95,10 @@ fn Machine.step(edit self, program: Program, task: Int) -> Bool {
     :reply => @kernel.reply(handle)
     :forward(entry, end) => if @forward(program, entry, task) { @jump(program, end, task) }
     :sleep(ticks) => @kernel.sleep(handle, @deadline_in(ticks))
+    :cancel(target) => {
+      @kernel.cancel(@threads[target].handle)
+      @record(:cancels(program.tasks[task].name, program.tasks[target].name))
+    }
     :jump(label) => @jump(program, label, task)
     :jump_unless(condition, label) => if not @holds(condition, task) { @jump(program, label, task) }
     :set_counter(counter, times) => @counters[counter] = times
@@ -167,6 +171,10 @@ fn Machine.resume(edit self, program: Program, task: Int, cause: Cause<Int>) {
       @record_shutdown(@name_of(program, parent), name)
     }
     (:sleep(_), :woke) => {}
+    (:call(_) | :select(_, _) | :sleep(_), :cancelled(_)) => {
+      @jump(program, program.tasks[task].cleanup, task)
+      @record(:cancelled(name))
+    }
     else => panic("a task's event answers the request that it's waiting in")
   }
 }

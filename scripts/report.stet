@@ -9,7 +9,7 @@ pub data Report { history: List<(Int, Happening)>, ending: Ending }
 pub type Happening =
   | met(caller: Text, entry: Text, value: Int)
   | forwarded(caller: Text, to: Text)
-  // The entry's task had ended, so the caller stayed where it was.
+  // The entry's task had ended or been cancelled, so the caller stayed where it was.
   | not_forwarded(caller: Text, to: Text)
   | served(caller: Text, value: Int)
   | timed_out(caller: Text, entry: Text)
@@ -17,6 +17,9 @@ pub type Happening =
   | select_timed_out(server: Text)
   | finished(task: Text)
   | shut_down(parent: Text, servers: List<Text>)
+  | cancels(task: Text, target: Text)
+  // The task was told, and goes on to its cleanup.
+  | cancelled(task: Text)
 
 pub type Ending =
   | all_ended
@@ -40,6 +43,8 @@ Happening is Shown {
       :select_timed_out(server) => "{server} stops waiting for a caller"
       :finished(task) => "{task} finishes"
       :shut_down(parent, servers) => "{parent}'s servers end together: {servers.join(", ")}"
+      :cancels(task, target) => "{task} cancels {target}"
+      :cancelled(task) => "{task} is cancelled"
     }
   }
 }

@@ -82,7 +82,7 @@ fn Audit.read(edit self, happening: Happening) {
         if above is some(number) and "t{number}" == parent { expect @ended.has("t{child}") }
       }
     }
-    :not_forwarded(_, _) | :select_timed_out(_) => {}
+    :not_forwarded(_, _) | :select_timed_out(_) | :cancels(_, _) | :cancelled(_) => {}
   }
 }
 

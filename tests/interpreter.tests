@@ -8,6 +8,7 @@ type Work = step(Step) | end_of_accept
 type Actor {
   name: Text,
   variables: Map<Text, Int>,
+  cleanup: List<Step>,
   // The last of these comes first.
   to_do: List<Work> = [],
   latest_step: Step? = none,
@@ -32,7 +33,12 @@ pub fn interpret(root: Script, max_steps: Int) -> Report {
 
 fn Interpreter.add(edit self, script: Script, parent: Int?) {
   id = @actors.size
-  @actors.push(Actor { name: script.name, variables: Map.of_pairs(script.variables) })
+  @actors.push(Actor {
+    name: script.name,
+    variables: Map.of_pairs(script.variables),
+    cleanup: script.cleanup,
+  })
+
   @model.tasks.push(ModelTask { parent })
   @turns.push(id)
   @do_next(id, script.steps)
@@ -105,6 +111,10 @@ fn Interpreter.take_step(edit self, id: Int, step: Step) fails Ending {
     :answer(amount) => @model.meetings[@meeting(id)].value = @amount(id, amount)
     :forward(to) => @forward(id, to)
     :sleep(ticks) => @model.select(id, [], @model.now + ticks, false)
+    :cancel(name) => {
+      @note(:cancels(@actors[id].name, name))
+      @model.cancel(@actors.find_where(actor => actor.name == name) else panic("no such task"))
+    }
     :branch(condition, then, otherwise) => {
       @do_next(id, if @holds(id, condition) { then } else { otherwise })
     }
@@ -128,7 +138,7 @@ fn Interpreter.forward(edit self, id: Int, to: Str) {
 }
 
 fn Interpreter.hear(edit self, id: Int, outcome: Outcome) {
-  Actor { name, latest_step, open, .. } = copy @actors[id]
+  Actor { name, latest_step, open, cleanup, .. } = copy @actors[id]
   match (latest_step, outcome) {
     (some(:call(call)), :served(value)) => {
       if call.into is some(variable) { @actors[id].variables[variable] = value }
@@ -164,6 +174,11 @@ fn Interpreter.hear(edit self, id: Int, outcome: Outcome) {
       @note(:shut_down(@actors[parent].name, servers))
     }
     (some(:sleep(_)), :woke) => {}
+    (_, :cancelled(_)) => {
+      @actors[id].to_do.clear()
+      @do_next(id, cleanup)
+      @note(:cancelled(name))
+    }
     else => panic("an outcome that doesn't fit its step")
   }
 }

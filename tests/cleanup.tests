@@ -1,0 +1,98 @@
+import ../script { Accept, Call, Report, Script, Step, run }
+
+fn call(to: Str, value: Int, take otherwise: List<Step> = []) -> Step {
+  :call(Call { to, send: :number(value), otherwise })
+}
+
+fn serve(take accepts: List<Accept>) -> Step {
+  :repeat_while(:always, [:select(accepts, :offer_to_end)])
+}
+
+fn lines(report: Report) -> List<Text> {
+  report.history.map(((at, what)) => "{at} {what}") + ["{report.ending}"]
+}
+
+test "a cancelled script gives back its lock" {
+  take_it = Accept {
+    entry: "take",
+    when: :equal(:variable("held"), :number(0)),
+    body: [:set("held", :number(1))],
+  }
+
+  lock = Script {
+    name: "lock",
+    entries: ["take", "give"],
+    variables: [("held", 0)],
+    steps: [serve([take_it, Accept { entry: "give", body: [:set("held", :number(0))] }])],
+  }
+
+  a = Script {
+    name: "a",
+    steps: [call("lock.take", 1), :sleep(100)],
+    cleanup: [call("lock.give", 4)],
+  }
+
+  b = Script { name: "b", steps: [call("lock.take", 2, [:sleep(50)])] }
+  c = Script { name: "c", steps: [call("lock.take", 3)], cleanup: [call("lock.give", 5)] }
+  children: List<Script> = [lock, Script { name: "team", children: [a, b] }, c]
+  expect lines(run(Script { name: "main", steps: [:sleep(3), :cancel("team")], children })) == [
+    "0 team finishes",
+    "0 lock.take accepts a with 1",
+    "0 a is served with 1",
+    "3 main cancels team",
+    "3 a is cancelled",
+    "3 b is cancelled",
+    "3 main finishes",
+    "3 lock.give accepts a with 4",
+    "3 b finishes",
+    "3 a is served with 4",
+    "3 lock.take accepts c with 3",
+    "3 a finishes",
+    "3 c is served with 3",
+    "3 c finishes",
+    "3 main's servers end together: lock",
+    "every task has ended",
+  ]
+}
+
+test "a task that cancels itself runs on until it waits, and cleans up with its variables" {
+  fallback: List<Step> = [:set("x", :number(3))]
+  wait: Step = each(
+    :sleep(5),
+    :select([], :timeout(0, fallback)),
+    :call(Call { to: "log.note", send: :number(4), into: "x", otherwise: fallback }),
+  )
+
+  worker = Script {
+    name: "w",
+    variables: [("x", 1)],
+    steps: [:cancel("w"), :set("x", :number(2)), wait, :set("x", :number(5))],
+    cleanup: [:cancel("w"), :sleep(1), :call(Call { to: "log.note", send: :variable("x") })],
+  }
+
+  steps: List<Step> = [:select([Accept { entry: "note" }], :wait)]
+  expect lines(run(Script { name: "log", entries: ["note"], steps, children: [worker] })) == [
+    "0 w cancels w",
+    "0 w is cancelled",
+    "0 w cancels w",
+    "1 log.note accepts w with 2",
+    "1 w is served with 2",
+    "1 log finishes",
+    "1 w finishes",
+    "every task has ended",
+  ]
+}
+
+test "a task that finishes or is shut down before it's told doesn't clean up" {
+  quick = Script { name: "quick", cleanup: [:sleep(7)] }
+  idle = Script { name: "idle", steps: [serve([])], cleanup: [:sleep(7)] }
+  steps: List<Step> = [:cancel("quick"), :sleep(1), :cancel("quick")]
+  expect lines(run(Script { name: "main", steps, children: [quick, idle] })) == [
+    "0 main cancels quick",
+    "0 quick finishes",
+    "1 main cancels quick",
+    "1 main finishes",
+    "1 main's servers end together: idle",
+    "every task has ended",
+  ]
+}
