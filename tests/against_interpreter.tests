@@ -9,13 +9,13 @@ const entries: List<Text> = ["a", "b"]
 const variables: List<Text> = ["x", "y"]
 
 // The depth is the number of steps around this place.
-type Place { task: Int, depth: Int = 0, is_in_accept: Bool = false }
+type Place { task: Int, depth: Int = 0, is_in_accept: Bool = false, is_cleanup: Bool = false }
 
-type Author { rng: Rng, parents: List<Int?> = [none] }
+type Author { rng: Rng, may_cancel: Bool, parents: List<Int?> = [none] }
 
 test "a script does just what the plain interpreter does" (seed: u64) {
   set_time_limit(120s)
-  var author = Author { rng: random.new(seed) }
+  var author = Author { rng: random.new(seed), may_cancel: each(false, true) }
   for task in 1..tasks { author.parents.push(author.rng.below(task)) }
   for _ in 0..4 {
     root = author.script(0)
@@ -38,6 +38,7 @@ fn Author.script(edit self, task: Int) -> Script {
     entries,
     variables: [("x", task), ("y", 2)],
     steps: @steps(place),
+    cleanup: @steps(Place { task, depth: 1, is_cleanup: true }),
   }
 
   if task > 0 and @rng.chance(0.7) {
@@ -61,6 +62,8 @@ fn Author.steps(edit self, around: Place) -> List<Step> {
 }
 
 fn Author.step(edit self, place: Place) -> Step {
+  if @may_cancel and @rng.chance(0.1) { return :cancel("t{@rng.below(tasks)}") }
+
   to = "t{(place.task + 1 + @rng.below(tasks - 1)) % tasks}.{entries[@rng.below(2)]}"
   variable = variables[@rng.below(2)]
   ticks = Size(@rng.below(4))
@@ -75,7 +78,7 @@ fn Author.step(edit self, place: Place) -> Step {
       :less(:variable(variable), :number(4)),
       @steps(place) + [:set(variable, :sum(:variable(variable), :number(2)))],
     )
-    10..=11 => {
+    10..=11 if not place.is_cleanup => {
       otherwise: Otherwise = if @rng.chance(0.9) { :timeout(ticks, @steps(place)) } else { :wait }
       :select(@accepts(place), otherwise)
     }

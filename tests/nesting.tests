@@ -15,6 +15,23 @@ test "a call is forwarded down a long line of descendants, who then all end" {
   expect report.history.has((0, :served("main", 7))) and report.ending == :all_ended
 }
 
+test "a long line of descendants is cancelled from the first to the last" {
+  set_time_limit(120s)
+  depth = 300_000
+  var line = stage(depth, Accept { entry: "in" })
+  for number in reverse 1..depth {
+    var above = stage(number, Accept { entry: "in" })
+    above.children.push(line)
+    line = above
+  }
+
+  report = run(Script { name: "main", steps: [:sleep(1), :cancel("t1")], children: [line] })
+  expect report.ending == :all_ended
+  for number in 1..=depth {
+    expect report.history[number] == (1, :cancelled("t{number}"))
+  }
+}
+
 fn stage(number: Int, take accept: Accept) -> Script {
   Script {
     name: "t{number}",
