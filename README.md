@@ -108,7 +108,9 @@ Proved of the kernel, after any series of requests:
 
 kernel/rules.stet states the rules, and the claims under `Kernel` apply them to every request, including any that's added later. They rest on kernel/soundness.stet, which says that the queues, the timers and the counts agree with the tasks' states. That's proved of a new kernel, and again after each request.
 
-Where the proofs stop:
+Proved of `script`: reading and checking a script comes to an end, however its tasks, steps, amounts and conditions are nested. Running it may not.
+
+Where the kernel's proofs stop:
 - They're for a kernel of Ints, and for requests that return. That no request panics or runs forever is only tested. Indexes and counts are checked at run time.
 - They don't say that a server ever replies, since the kernel doesn't prevent deadlock.
 - A condition is the Bool that the runtime gave `select`. Keeping it up to date, by `interrupt`, is the runtime's job.

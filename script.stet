@@ -2,7 +2,7 @@
 
 pub module
 
-part scripts/compile, scripts/formulas, scripts/report, scripts/machine
+part scripts/compile, scripts/formulas, scripts/report, scripts/machine, scripts/sizes
 
 import ./rendezvous { Cause, Entry, Kernel, Refusal, Task }
 

@@ -54,6 +54,8 @@ type Compiler {
 type Scope { task: Int, accept_end: Label? = none, is_cleanup: Bool = false }
 
 fn compile(root: Script) -> Program fails BadScript {
+  claim terminates
+
   members = list_family(root)
   var compiler = Compiler {}
   for member in members { compiler.declare(member.script, member.parent) }
@@ -67,6 +69,8 @@ type Member { script: read Script, parent: Int? }
 fn list_family(root: Script) -> List<Member> {
   var members = List<Member>(), to_do: List<Member> = [Member { script: root, parent: none }]
   while to_do.pop() is some(member) {
+    decreases to_do.sum(each => tasks_in(each.script))
+
     for child in reverse member.script.children {
       to_do.push(Member { script: child, parent: members.size })
     }
@@ -119,6 +123,8 @@ fn Compiler.add_task(edit self, task: Int, script: Script) fails BadScript {
   ]
 
   while to_do.pop() is some(piece) {
+    decreases (steps_left(to_do), to_do.size)
+
     match take piece {
       :instruction(instruction) => @program.code.push(instruction)
       :label(label) => @place(label)
@@ -136,6 +142,7 @@ fn Compiler.add_task(edit self, task: Int, script: Script) fails BadScript {
 // Checks one step, but not the steps inside it, and returns its code in order.
 fn Compiler.pieces_of(edit self, step: Step, scope: Scope) -> List<Piece> fails BadScript {
   from step
+  claim if succeeds { steps_left(result) < steps_in(step) }
 
   match step {
     :set(variable, amount) => {
@@ -205,12 +212,17 @@ fn Compiler.select_pieces(
   scope: Scope,
 ) -> List<Piece> fails BadScript {
   from accepts, otherwise
+  claim if succeeds {
+    steps_left(result) == steps_in_accepts(accepts) + steps_in_fallback(otherwise)
+  }
 
   if scope.is_cleanup { fail @blame(scope, :select_in_cleanup) }
 
   end = @new_label()
   var alternatives = List<Alternative>(), bodies = List<Piece>()
-  for accept in accepts {
+  for at, accept in accepts {
+    invariant steps_left(bodies) == steps_in_accepts(accepts[..at])
+
     entry = @program.tasks[scope.task].entries.get(accept.entry)
       else fail @blame(scope, :unknown_entry(accept.entry))
     body = @new_label()

@@ -16,6 +16,8 @@ fn flatten(whole: Term) -> Formula {
   // The formula is written backward, so an operator comes first, and then its right operand.
   var formula = Formula(), to_do: List<Term> = [whole]
   while to_do.pop() is some(term) {
+    decreases to_do.sum(each => term_size(each))
+
     (operation, operands): (Operation, List<Term>) = match term {
       :amount(:number(number)) => (:number(number), [])
       :amount(:variable(name)) => (:variable(name), [])
