@@ -7,7 +7,7 @@
 pub module
 
 part kernel/lifetimes, kernel/meetings, kernel/deadlines, kernel/cancellation
-part kernel/rules, kernel/soundness, kernel/steps
+part kernel/rules, kernel/soundness, kernel/steps, kernel/descent
 
 import ./kernel/chains { Chain, Links, Slot }
 import ./kernel/timers { Timer, Timers }

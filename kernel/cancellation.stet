@@ -40,12 +40,51 @@ fn Kernel.close_told_servers(edit self, top: Slot) {
 // Walks a family without a stack: a parent, and then its children oldest first, each followed by
 // its own descendants.
 fn Kernel.next_in_family(self, slot: Slot, top: Slot) -> Slot? {
-  if @tasks[slot].children.first() is some(child) { return child }
+  spec may_walk = @is_walkable() and @is_under(slot, top)
+
+  // The walk never leaves the family, and skips nobody.
+  claim if may_walk and result is some(next) { @is_under(next, top) }
+  claim every other: Slot {
+    if may_walk and other != slot and @is_left_at(other, slot, top) {
+      result is some(next) and @is_left_at(other, next, top)
+    }
+  }
+
+  prove every other: Slot {
+    if may_walk and other != slot and @is_under(other, slot) {
+      any child: Slot { @task(slot).children.has(child) and @is_under(other, child) }
+    }
+  } by {
+    is_under_a_child(self, other, slot)
+  }
+
+  proof if may_walk { descendants_are_younger(self, slot, top) }
+  if @tasks[slot].children.first() is some(child) {
+    prove if may_walk { @parent_of(child) == slot and child != top }
+    return child
+  }
 
   var at = slot
   while at != top {
-    if @sibling_links.after(at) is some(sibling) { return sibling }
-    at = @tasks[at].parent?.slot else panic("a descendant has a parent")
+    invariant if may_walk { @is_under(at, top) }
+    invariant every other: Slot {
+      if may_walk and other != slot and @is_left_at(other, slot, top) {
+        @is_past_branch(other, at, top)
+      }
+    }
+
+    parent = @tasks[at].parent?.slot else panic("a descendant has a parent")
+    prove if may_walk {
+      @parent_of(at) == parent and @is_under(parent, top) and @task(parent).children.has(at)
+    }
+
+    proof if may_walk { descendants_are_younger(self, parent, top) }
+    if @sibling_links.after(at) is some(sibling) {
+      prove if may_walk { @parent_of(sibling) == parent and sibling != top }
+      return sibling
+    }
+
+    at = parent
   }
 
   none
