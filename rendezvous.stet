@@ -241,14 +241,21 @@ pub fn Kernel.next(edit self) -> Event<Value>? {
 
 fn Kernel.wake(edit self, slot: Slot, wakeup: Wakeup) {
   spec is_unqueued = (old self).task(slot).state is :running | :selecting | :offering
+  spec is_telling = wakeup is :cancelled | :call_cancelled
 
-  claim if (old self).is_consistent() and is_unqueued and wakeup is not :shut_down {
+  claim if (old self).is_consistent()
+      and is_unqueued
+      and wakeup is not :shut_down
+      and not is_telling {
     @is_consistent()
   } by {
     consistent_by_parts(self)
   }
 
-  claim if (old self).has_no_orphans() and is_unqueued and wakeup is not :shut_down {
+  claim if (old self).has_no_orphans()
+      and is_unqueued
+      and wakeup is not :shut_down
+      and not is_telling {
     @has_no_orphans()
   }
 

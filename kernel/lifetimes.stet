@@ -157,15 +157,14 @@ fn Kernel.dissolve(edit self, slot: Slot) {
 // Tells a server's ancestors that it has work again.
 fn Kernel.rouse(edit self, server: Slot) {
   spec has_work = (old self).is_consistent()
-    and (old self).has_no_orphans()
+    and (old self).parents_have_records()
     and (old self).is_settled(server)
     and (old self).task(server).is_in_family()
     and not (old self).task(server).has_fallen_quiet()
 
   claim @differs_in_marks(old self)
-  claim if has_work { @is_consistent() and @has_no_orphans() and @is_settled(none) } by {
-    consistent_by_parts(self)
-  }
+  claim if has_work { @is_consistent() and @is_settled(none) } by { consistent_by_parts(self) }
+  claim if (old self).has_no_orphans() { @has_no_orphans() }
 
   var slot = server
   while @tasks[slot].is_quiet {

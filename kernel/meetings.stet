@@ -23,18 +23,23 @@ pub type Otherwise =
 // takes as long as it takes. With the kernel's `now`, only a server that's already waiting gets it.
 pub fn Kernel.call(edit self, caller: Task, entry: Entry, take value: Value, until: Int? = none)
     fails Refusal {
+  spec is_told = (old self).task(caller.slot).is_due_to_be_told()
+
   claim never allocates
   claim if fails { identical(self, old self) }
   claim succeeds == (old self).is_running(caller)
 
   // A call is turned away just if its entry is gone, even if another now has that slot.
-  claim if succeeds and (old self).is_sound() {
+  claim if succeeds and (old self).is_sound() and not is_told {
     (@task(caller.slot).state is :ready(:turned_away))
       == (@entry(entry.slot).serial != entry.serial)
   }
 
   // A server that's already waiting gets the call, whatever its deadline.
-  claim if succeeds and (old self).is_sound() and @entry(entry.slot).serial == entry.serial {
+  claim if succeeds
+      and (old self).is_sound()
+      and not is_told
+      and @entry(entry.slot).serial == entry.serial {
     (@task(caller.slot).stage() is :accepted) == (old self).is_open(entry.slot)
   }
 
@@ -47,6 +52,7 @@ pub fn Kernel.call(edit self, caller: Task, entry: Entry, take value: Value, unt
         and @deadline_of(caller.slot) == until
       :being_served => task.called == entry.slot
       :ready(:timed_out) => until is some(deadline) and deadline <= @now
+      :ready(:call_cancelled) => is_told
       else => task.state is :ready(:turned_away)
     }
   }
@@ -90,6 +96,8 @@ pub fn Kernel.call(edit self, caller: Task, entry: Entry, take value: Value, unt
 // takes the one who arrived first, so a busy entry can't starve another.
 pub fn Kernel.select(edit self, server: Task, arms: [Arm], otherwise: Otherwise = :wait)
     fails Refusal {
+  spec is_told = (old self).task(server.slot).is_due_to_be_told()
+
   claim never allocates
   claim if fails { identical(self, old self) }
   claim succeeds
@@ -108,7 +116,11 @@ pub fn Kernel.select(edit self, server: Task, arms: [Arm], otherwise: Otherwise 
   // If anyone is waiting at an open arm, the first of them to arrive is accepted.
   claim every slot: Slot {
     was = (old self).task(slot)
-    if succeeds and (old self).is_sound() and was.state is :queued and opens(arms, was.called) {
+    if succeeds
+        and (old self).is_sound()
+        and not is_told
+        and was.state is :queued
+        and opens(arms, was.called) {
       @task(server.slot).state is :ready(:met)
         and @task(server.slot).guest is some(guest)
         and @has_just_accepted(old self, guest)
@@ -117,7 +129,10 @@ pub fn Kernel.select(edit self, server: Task, arms: [Arm], otherwise: Otherwise 
   }
 
   // If nobody is, it waits, gives up or offers to end, as it was asked to.
-  claim if succeeds and (old self).is_sound() and @task(server.slot).state is not :ready(:met) {
+  claim if succeeds
+      and (old self).is_sound()
+      and not is_told
+      and @task(server.slot).state is not :ready(:met) {
     @waits_as_asked(server.slot, otherwise)
   }
 
@@ -368,6 +383,7 @@ fn Kernel.accept(edit self, caller: Slot) {
 spec fn Kernel.may_wait(self, server: Slot, arms: [Arm]) -> Bool {
   @is_sound()
     and @task(server).state is :running
+    and not @task(server).is_due_to_be_told()
     and (every arm in arms {
       @entry(arm.entry.slot).is_in_use() and @entry(arm.entry.slot).server == server
     })
@@ -422,7 +438,12 @@ fn Kernel.begin_wait(edit self, server: Slot, arms: [Arm], otherwise: Otherwise)
   match otherwise {
     :wait => {}
     :until(deadline) => @set_deadline(server, deadline)
-    :offer_to_end => @offer_to_end(server)
+    :offer_to_end => {
+      @offer_to_end(server)
+      proof if may_wait {
+        offer_ends_only_the_done(old self, waiting.with_state(server, :offering), self, server)
+      }
+    }
   }
 
   prove every entry: Slot {
@@ -505,6 +526,7 @@ fn Kernel.enqueue(edit self, caller: Slot, entry: Slot) {
     and (old self).task(caller).state is :running
     and (old self).entry(entry).is_in_use()
     and not (old self).is_open(entry)
+    and ((old self).task(caller).was_forwarded or not (old self).task(caller).is_due_to_be_told())
 
   claim if may_wait { @is_sound() }
   claim if may_wait {
@@ -533,9 +555,12 @@ fn Kernel.enqueue(edit self, caller: Slot, entry: Slot) {
 // Takes a caller out of its queue. Like `part_with`, this leaves it marked as running until the
 // same request puts it somewhere else, so that the queues and the states agree at every step.
 fn Kernel.dequeue(edit self, caller: Slot) {
-  claim if (old self).is_consistent() and (old self).task(caller).state is :queued {
-    @is_consistent()
-  } by {
+  // Only its own server takes a forwarded caller out.
+  spec was = (old self).task(caller)
+  spec may_leave = was.is_untouched()
+    or (was.state is :queued and (old self).task((old self).server_of(caller)).state is :running)
+
+  claim if (old self).is_consistent() and may_leave { @is_consistent() } by {
     consistent_by_parts(self)
   }
 

@@ -23,7 +23,7 @@ spec fn TaskRecord.stage(self) -> Stage {
     :queued => if @was_forwarded { :requeued } else { :waiting }
     :being_served => :accepted
     :ready(:served) => :served
-    :ready(:timed_out | :turned_away) => :withdrawn
+    :ready(:timed_out | :turned_away | :call_cancelled) => :withdrawn
     else => :no_call
   }
 }
@@ -61,17 +61,18 @@ spec fn Kernel.keeps_calls_whole(self, before: Kernel<Value>) -> Bool {
 
 spec fn TaskRecord.has_ended(self) -> Bool { @state is :finished or not @is_in_family() }
 
-// An entry lasts for as long as its server does, and so does the wait of a caller there.
+// An entry lasts until its server ends or is told that it's cancelled. Only then are its callers
+// turned away.
 spec fn Kernel.turns_away_only_at_end(self, before: Kernel<Value>) -> Bool {
   (every slot: Slot {
     was = before.entry(slot)
-    if was.is_in_use() and not @task(was.server).has_ended() {
+    if was.is_in_use() and @task(was.server).may_have_entries() {
       @entry(slot).serial == was.serial and @entry(slot).server == was.server
     }
   })
     and every slot: Slot {
       if before.task(slot).state is :queued and @task(slot).state is :ready(:turned_away) {
-        @task(before.server_of(slot)).has_ended()
+        not @task(before.server_of(slot)).may_have_entries()
       }
     }
 }
@@ -99,8 +100,9 @@ spec fn Kernel.waits_as_asked(self, server: Slot, otherwise: Otherwise) -> Bool 
   }
 }
 
-// A select goes on waiting, with the same open entries, deadline and offer, until it gets a caller
-// or is shut down. It wakes just when its deadline comes, or if it's the one that's interrupted.
+// A select goes on waiting, with the same open entries, deadline and offer, until it gets a caller,
+// is cancelled or is shut down. It wakes just when its deadline comes, or if it's the one that's
+// interrupted.
 spec fn Kernel.keeps_selects(self, before: Kernel<Value>, interrupted: Slot?) -> Bool {
   (every slot: Slot {
     was = before.task(slot)
@@ -108,7 +110,7 @@ spec fn Kernel.keeps_selects(self, before: Kernel<Value>, interrupted: Slot?) ->
     if was.state is :selecting | :offering {
       is_due = before.deadline_of(slot) is some(deadline) and deadline <= @now
       (task.state is :ready(:woke)) == (is_due or slot == interrupted)
-        and (task.state is :ready(:met | :woke | :shut_down)
+        and (task.state is :ready(:met | :woke | :shut_down | :cancelled)
           or (task.state == was.state and @deadline_of(slot) == before.deadline_of(slot)))
     }
   })
