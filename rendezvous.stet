@@ -110,6 +110,9 @@ pub type Kernel<Value: Owned> {
   claim every pub method except [value, next] {
     if (old self).is_sound() { @keeps_events(old self, none) }
   }
+  claim every pub method except [value, cancel, call, select, sleep] {
+    if (old self).is_sound() { @tells_just_the_marked(old self, none, none) }
+  }
   claim every pub method except [value, advance] {
     if (old self).is_sound() { @now == old @now }
   }

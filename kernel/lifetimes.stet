@@ -14,6 +14,11 @@ pub fn Kernel.spawn(edit self, parent: Task? = none) -> Task fails Refusal {
       and @task(result.slot).parent == parent
   }
 
+  claim if succeeds and (old self).is_sound() {
+    is_inherited = parent is some(above) and (old self).task(above.slot).cancellation is :marked
+    @task(result.slot).cancellation == if is_inherited { :marked } else { :unmarked }
+  }
+
   if parent is some(task) { _ = @running_slot(task) }
   slot = @queue_links.pop(edit @vacant_tasks) else fail :too_many_tasks
   prove if (old self).is_sound() { @task(slot).state is :vacant }

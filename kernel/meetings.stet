@@ -28,6 +28,9 @@ pub fn Kernel.call(edit self, caller: Task, entry: Entry, take value: Value, unt
   claim never allocates
   claim if fails { identical(self, old self) }
   claim succeeds == (old self).is_running(caller)
+  claim if succeeds and (old self).is_sound() {
+    @tells_just_the_marked(old self, none, caller.slot)
+  }
 
   // A call is turned away just if its entry is gone, even if another now has that slot.
   claim if succeeds and (old self).is_sound() and not is_told {
@@ -105,6 +108,10 @@ pub fn Kernel.select(edit self, server: Task, arms: [Arm], otherwise: Otherwise 
       and (every arm in arms { (old self).is_own_entry(server, arm.entry) })
       and (otherwise is not :wait or any arm in arms { arm.is_open }))
   claim if (old self).is_sound() { @obeys_conditions(old self, arms) }
+  claim if succeeds and (old self).is_sound() {
+    @tells_just_the_marked(old self, none, server.slot)
+  }
+
   claim if (old self).is_sound() {
     @ends_only_when_done(
       old self,
@@ -134,6 +141,11 @@ pub fn Kernel.select(edit self, server: Task, arms: [Arm], otherwise: Otherwise 
       and not is_told
       and @task(server.slot).state is not :ready(:met) {
     @waits_as_asked(server.slot, otherwise)
+  }
+
+  // A task that's due to be told accepts nobody, even if a caller is ready.
+  claim if succeeds and (old self).is_sound() and is_told {
+    @task(server.slot).state is :ready(:cancelled)
   }
 
   // While it waits, just the arms whose conditions hold are open.
@@ -406,6 +418,8 @@ fn Kernel.begin_wait(edit self, server: Slot, arms: [Arm], otherwise: Otherwise)
       and @keeps_meetings(old self, none)
       and @keeps_events(old self, none)
   }
+
+  claim if may_wait { @tells_just_the_marked(old self, none, none) }
 
   claim if may_wait {
     @keeps_arrival_order(old self)

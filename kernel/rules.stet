@@ -314,3 +314,58 @@ pub proof fn no_shutdown_is_missed<Value: Owned>(
   empty_or_has_key(kernel.task(top).busy_children)
   debts_are_calls(kernel, top)
 }
+
+// A task is marked just when it or an ancestor is cancelled, and only once. It's told just when
+// it's marked, isn't held back, and is in a wait that a cancel ends or has just asked for one.
+spec fn Kernel.tells_just_the_marked(
+  self,
+  before: Kernel<Value>,
+  top: Slot?,
+  asker: Slot?,
+) -> Bool {
+  every slot: Slot {
+    was = before.task(slot)
+    task = @task(slot)
+    is_marked = was.cancellation is :marked
+      or (was.cancellation is :unmarked
+        and top is some(cancelled)
+        and before.is_under(slot, cancelled))
+    is_told = is_marked and not was.owes_reply() and (was.is_in_breakable_wait() or slot == asker)
+    is_told == (task.is_being_told() and not was.is_being_told())
+      and (not was.is_in_family()
+        or task.cancellation
+          == if is_told { :told } else if is_marked { :marked } else { was.cancellation })
+  }
+}
+
+// A marked task only waits where a cancel would end the wait if it has a call that's half served.
+pub proof fn no_marked_task_is_left_waiting<Value: Owned>(kernel: Kernel<Value>, slot: Slot) {
+  require kernel.is_sound(), kernel.task(slot).cancellation is :marked
+  require kernel.task(slot).state is :selecting | :offering or kernel.task(slot).stage() is :waiting
+  claim kernel.has_touched_call(slot)
+
+  debts_are_calls(kernel, slot)
+}
+
+// A task that's being told has no entries, so nobody's call is left with it.
+pub proof fn told_tasks_strand_nobody<Value: Owned>(kernel: Kernel<Value>, slot: Slot) {
+  require kernel.is_sound(), kernel.task(slot).is_being_told()
+  claim every entry: Slot {
+    not (kernel.entry(entry).is_in_use() and kernel.entry(entry).server == slot)
+  }
+
+  claim every caller: Slot {
+    if kernel.task(caller).stage() is :waiting | :accepted | :requeued {
+      kernel.server_of(caller) != slot
+    }
+  }
+}
+
+// The descendants that a cancel marks are a task's children, and theirs, whether or not any of them
+// has finished.
+pub proof fn children_are_under<Value: Owned>(kernel: Kernel<Value>, slot: Slot, top: Slot) {
+  require kernel.is_sound(), slot != top
+  claim kernel.is_under(slot, top) == any parent: Slot {
+    kernel.task(slot).is_child_of(parent) and kernel.is_under(parent, top)
+  }
+}
