@@ -1,6 +1,6 @@
 # Notes
 ## Open questions
-None.
+- Should a server be able to retire an entry where a forwarded caller waits? The ticket turns away every caller there, but that call has been accepted once, so rule 1 says that it has to be served. For now the request is refused, as `owes_reply`, until the server has accepted each forwarded caller there.
 
 ## Rules that must always hold
 1. A call, whether timed, cancelled or neither, is either withdrawn untouched or served to completion.
@@ -12,6 +12,8 @@ None.
 7. A request that's refused changes nothing.
 8. Only a marked task is told that it's cancelled, and only once.
 9. A marked task that hasn't been told is never left in a select, a sleep or an untouched call, unless it's being held back.
+10. A retired entry's handle never reaches the entry that gets its record.
+11. Retiring an entry leaves the server's other entries, and the callers there, as they were.
 
 ## Other rules
 - A select with callers at several open entries takes the one who arrived first. A forwarded caller arrives anew.
@@ -47,3 +49,11 @@ None.
 - A scripted cancel doesn't wait, and is in the history even if its task has ended.
 - A scripted task that's told drops its other steps and any fallback, runs its cleanup with its variables as they stand, and finishes. Otherwise cleanup never runs.
 - Cancelling an unknown task, or a select anywhere in cleanup, is a mistake that's found before the run.
+
+### Retiring an entry
+- A running task may retire one of its own entries. It goes at once, as if its server had ended, and any task's next entry may have its record.
+- Its callers are turned away in the order that they arrived, each with its value.
+- The server goes on running and gets no event. Retiring isn't a wait, so a marked task isn't told by it.
+- It's refused if the task isn't running, or else if the entry is another's or has gone, or else if a forwarded caller waits at that entry. One who waits at another entry doesn't matter.
+- A server may retire an entry during a meeting, even one that began there. The meeting goes on, and ends with a reply or a forward as usual.
+- Its time depends on the callers at that entry, and not on how many entries the server has.
