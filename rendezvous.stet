@@ -33,8 +33,8 @@ pub type Cause<Value: Owned> =
   | served(Value)
   // The task's call wasn't accepted by its deadline. No server has seen the value.
   | timed_out(Value)
-  // The server ended, or was told that it's cancelled, without accepting the task's call. No server
-  // has seen the value.
+  // The server retired the entry, ended or was told that it's cancelled, without accepting the
+  // task's call. No server has seen the value.
   | turned_away(Value)
   // The task's select or sleep has ended without a caller, at its deadline or by `interrupt`.
   | woke

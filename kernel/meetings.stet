@@ -324,7 +324,8 @@ pub fn Kernel.waiting_at(self, entry: Entry) -> Int {
   if @is_callable(entry) { @entries[entry.slot].callers.size } else { 0 }
 }
 
-// Whether an entry is still there. It goes when its server ends or is told that it's cancelled.
+// Whether an entry is still there. It goes when its server retires it, ends or is told that it's
+// cancelled.
 pub fn Kernel.is_callable(self, entry: Entry) -> Bool {
   @entries[entry.slot].serial == entry.serial
 }
