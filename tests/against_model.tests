@@ -16,18 +16,19 @@ type Pair {
   entries: List<Entry> = [],
 }
 
-table Request | weight: F64 {
-  spawn       | 2.0
-  add_entry   | 1.5
-  call        | 4.0
-  select      | 6.0
-  reply       | 3.0
-  forward     | 2.0
-  finish      | 2.0
-  interrupt   | 1.5
-  cancel      | 1.0
-  advance     | 1.0
-  next        | 8.0
+table Request  | weight: F64 {
+  spawn        | 2.0
+  add_entry    | 1.5
+  retire_entry | 1.0
+  call         | 4.0
+  select       | 6.0
+  reply        | 3.0
+  forward      | 2.0
+  finish       | 2.0
+  interrupt    | 1.5
+  cancel       | 1.0
+  advance      | 1.0
+  next         | 8.0
 }
 
 test "the kernel does just what the plain model does" (seed: u64) {
@@ -35,6 +36,7 @@ test "the kernel does just what the plain model does" (seed: u64) {
   var pair = Pair { rng: random.new(seed), kernel: Kernel(max_tasks, max_entries) }
   var weights = Request.all.map(request => request.weight * (0.5 + pair.rng.float()))
   weights[Int(Request.cancel)] *= each(0.0, 1.0)
+  weights[Int(Request.retire_entry)] *= each(0.0, 1.0)
   pair.spawn(none)
   for _ in 0..300 {
     request = Request.all[pair.rng.weighted(weights) else panic("the weights are positive")]
@@ -46,10 +48,30 @@ test "the kernel does just what the plain model does" (seed: u64) {
   while pair.next() {}
 }
 
+// In the test above, a forwarded caller seldom waits at a running server. Here the first two tasks
+// only serve and the rest only call, so entries are retired in meetings and with mixed queues.
+test "lasting servers retire their entries just as in the plain model" (seed: u64) {
+  set_time_limit(120s)
+  var pair = Pair { rng: random.new(seed), kernel: Kernel(max_tasks, max_entries) }
+  for _ in 0..max_tasks { pair.spawn(none) }
+  serving: List<Request> = [:add_entry, :retire_entry, :select, :reply, :forward, :advance]
+  for _ in 0..300 {
+    task = pair.pick_task()
+    request: Request = if task < 2 { serving[pair.rng.below(serving.size)] } else { :call }
+    pair.make(request, task)
+    pair.model.apply_rules()
+    pair.compare_queries()
+    if pair.rng.chance(0.8) { _ = pair.next() }
+  }
+
+  while pair.next() {}
+}
+
 fn Pair.make(edit self, request: Request, task: Int) {
   match request {
     :spawn => @spawn(if @rng.chance(0.8) { task } else { none })
     :add_entry => @add_entry(task)
+    :retire_entry => if @pick_entry_of(task) is some(entry) { @retire_entry(task, entry) }
     :call => if @pick_entry() is some(entry) { @call(task, entry) }
     :select => @select(task)
     :reply => @reply(task)
@@ -78,6 +100,10 @@ fn Pair.pick_task(edit self) -> Int {
 
 fn Pair.pick_entry(edit self) -> Int? {
   pick(edit @rng, @entries.size, id => @model.is_callable(id))
+}
+
+fn Pair.pick_entry_of(edit self, server: Int) -> Int? {
+  pick(edit @rng, @entries.size, id => @model.is_own(id, server))
 }
 
 fn Pair.pick_deadline(edit self) -> Int? {
@@ -123,6 +149,17 @@ fn Pair.add_entry(edit self, server: Int) {
   if is_granted { @model.server_of.push(server) }
 }
 
+fn Pair.retire_entry(edit self, server: Int, entry: Int) {
+  reasons = [
+    (not @model.is_own(entry, server), Refusal.not_own_entry),
+    (@model.waiting.any(call => call.entry == entry and call.is_touched), Refusal.owes_reply),
+  ]
+
+  if @ask(server, reasons, (edit p) => p.kernel.retire_entry(p.tasks[server], p.entries[entry])) {
+    @model.retire_entry(entry)
+  }
+}
+
 fn Pair.call(edit self, caller: Int, entry: Int) {
   value = @rng.below(1_000_000)
   until = @pick_deadline()
@@ -134,7 +171,7 @@ fn Pair.call(edit self, caller: Int, entry: Int) {
 fn Pair.select(edit self, server: Int) {
   var listed = List<Int>()
   for entry in 0..@entries.size {
-    if @rng.chance(if @is_own(entry, server) { 0.9 } else { 0.01 }) { listed.push(entry) }
+    if @rng.chance(if @model.is_own(entry, server) { 0.9 } else { 0.01 }) { listed.push(entry) }
   }
 
   @rng.shuffle(edit listed)
@@ -147,17 +184,13 @@ fn Pair.select(edit self, server: Int) {
   }
 
   reasons = [
-    (listed.any(entry => not @is_own(entry, server)), Refusal.not_own_entry),
+    (listed.any(entry => not @model.is_own(entry, server)), Refusal.not_own_entry),
     (open.is_empty() and otherwise == :wait, Refusal.no_open_entry),
   ]
 
   if @ask(server, reasons, (edit p) => p.kernel.select(p.tasks[server], arms, otherwise)) {
     @model.select(server, open, until, otherwise == :offer_to_end)
   }
-}
-
-fn Pair.is_own(self, entry: Int, server: Int) -> Bool {
-  @model.server_of[entry] == server and @model.is_callable(entry)
 }
 
 fn Pair.reply(edit self, server: Int) {

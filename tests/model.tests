@@ -27,7 +27,7 @@ pub data Model {
   now: Int = 0,
   tasks: List<ModelTask> = [],
   server_of: List<Int> = [],
-  // The entries that their servers had when they were told of a cancellation.
+  // The entries that were retired, or that their servers had when they were told of a cancellation.
   lost_entries: Set<Int> = Set(),
   // Each of these is oldest first.
   waiting: List<ModelCall> = [],
@@ -86,6 +86,11 @@ fn Model.is_due_to_be_told(self, id: Int) -> Bool {
     and not @has_touched_call(id)
 }
 
+pub fn Model.retire_entry(edit self, entry: Int) {
+  @lost_entries.add(entry)
+  @turn_away_callers(@server_of[entry])
+}
+
 pub fn Model.finish(edit self, task: Int) {
   @tasks[task].phase = :ended
   @turn_away_callers(task)
@@ -106,6 +111,10 @@ pub fn Model.tell(edit self, task: Int, outcome: Outcome) {
 
 pub fn Model.is_callable(self, entry: Int) -> Bool {
   @tasks[@server_of[entry]].phase != :ended and not @lost_entries.has(entry)
+}
+
+pub fn Model.is_own(self, entry: Int, server: Int) -> Bool {
+  @server_of[entry] == server and @is_callable(entry)
 }
 
 pub fn Model.innermost_meeting(self, server: Int) -> Int? {
