@@ -1,7 +1,7 @@
 // Times the kernel on a few loads, and panics if one gives a wrong answer. The argument is how many
 // tasks there are in a crowd.
 import random
-import rendezvous { Event, Kernel, Task }
+import rendezvous { Entry, Event, Kernel, Task }
 
 // One caller and one server, over and over.
 fn ping_pong(edit kernel: Kernel<Int>, rounds: Int) {
@@ -87,6 +87,40 @@ fn cancel_each(edit kernel: Kernel<Int>, servers: Int) {
   }
 }
 
+// A server opens an entry for each session, in a kernel that has room for only one.
+fn sessions(edit kernel: Kernel<Int>, rounds: Int) {
+  kernel = Kernel(max_tasks: 2, max_entries: 1)
+  server = kernel.spawn()
+  caller = kernel.spawn()
+  for round in 0..rounds {
+    entry = kernel.add_entry(server)
+    kernel.call(caller, entry, round)
+    kernel.select(server, [entry.open()])
+    insist(kernel.next() == Event { task: server, cause: :met(entry, caller) })
+    kernel.reply(server)
+    insist(kernel.next() == Event { task: caller, cause: :served(round) })
+    kernel.retire_entry(server, entry)
+  }
+
+  insist(kernel.next() is none)
+}
+
+// A crowd wait either at one entry or at one each. Their server retires its entries in a random
+// order, which has to be quick however many others it has.
+fn retire_crowd(edit kernel: Kernel<Int>, callers: Int, is_one_queue: Bool) {
+  server = kernel.spawn()
+  var entries = List<Entry>(), rng = random.new(1)
+  for _ in 0..if is_one_queue { 1 } else { callers } { entries.push(kernel.add_entry(server)) }
+  rng.shuffle(edit entries)
+  for number in 0..callers {
+    kernel.call(kernel.spawn(), entries[number % entries.size], number, until: 9)
+  }
+
+  for entry in entries { kernel.retire_entry(server, entry) }
+  for number in 0..callers { insist(kernel.next()?.cause == :turned_away(number)) }
+  insist(kernel.next() is none and kernel.next_deadline() is none)
+}
+
 fn serve(edit kernel: Kernel<Int>, server: Task, sent: Int) {
   insist(kernel.next()?.task == server)
   kernel.value(server) += 1
@@ -123,5 +157,8 @@ fn main() -> u8 {
   time("cancelled in a wide family", size, (edit kernel) => cancel_crowd(edit kernel, size, false))
   time("cancelled in a deep family", size, (edit kernel) => cancel_crowd(edit kernel, size, true))
   time("cancelled one by one", size, (edit kernel) => cancel_each(edit kernel, size))
+  time("sessions with one entry", size, (edit kernel) => sessions(edit kernel, size))
+  time("sent home from one entry", size, (edit kernel) => retire_crowd(edit kernel, size, true))
+  time("retired one by one", size, (edit kernel) => retire_crowd(edit kernel, size, false))
   0
 }
