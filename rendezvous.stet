@@ -92,8 +92,8 @@ pub type Kernel<Value: Owned> {
   claim every pub method except [value] {
     if (old self).is_sound() { @reports_meetings(old self) }
   }
-  claim every pub method except [value] {
-    if (old self).is_sound() { @turns_away_only_at_end(old self) }
+  claim every pub method except [value, retire_entry] {
+    if (old self).is_sound() { @turns_away_only_at_end(old self, none) }
   }
   claim every pub method except [value, select] {
     if (old self).is_sound() { @obeys_conditions(old self, []) }
@@ -135,7 +135,7 @@ type TaskRecord<Value: Owned> {
   // The caller that this one's server was already serving when it accepted this one.
   outer_guest: Slot? = none,
   // The ProofOnly fields take no memory. They say what the links and counts beside them stand for.
-  depth: ProofOnly<Depth> = proof_only(Depth {}),
+  meeting: ProofOnly<Meeting> = proof_only(Meeting {}),
 
   // As a server. The guest is the caller in its innermost meeting.
   entries: Chain = Chain(),
@@ -152,8 +152,9 @@ type TaskRecord<Value: Owned> {
   busy_children: ProofOnly<SpecSet<Slot>> = proof_only(SpecSet()),
 }
 
-// How many meetings a caller's server was already in when it accepted that caller.
-spec data Depth { meetings: Int = 0 }
+// Which server accepted a caller, and how many meetings it was already in. The entry can't say who
+// that is, since it may be retired during the meeting, and its record given to another server.
+spec data Meeting { server: Slot = 0, depth: Int = 0 }
 
 type State =
   | vacant
@@ -249,7 +250,8 @@ fn Kernel.wake(edit self, slot: Slot, wakeup: Wakeup) {
   claim if (old self).is_consistent()
       and is_unqueued
       and wakeup is not :shut_down
-      and not is_telling {
+      and not is_telling
+      and (wakeup is not :met or (old self).has_guest_at_own_entry(slot)) {
     @is_consistent()
   } by {
     consistent_by_parts(self)

@@ -381,7 +381,7 @@ fn Kernel.accept(edit self, caller: Slot) {
     @differs_at(old self, caller, server)
       and @task(server).state is :ready(:met)
       and @task(server).guest == caller
-      and @task(caller).state is :being_served
+      and @is_serving(server, caller)
       and @task(caller).called == (old self).task(caller).called
   }
 
@@ -415,7 +415,7 @@ fn Kernel.begin_wait(edit self, server: Slot, arms: [Arm], otherwise: Otherwise)
 
   claim if may_wait {
     @keeps_calls_whole(old self)
-      and @turns_away_only_at_end(old self)
+      and @turns_away_only_at_end(old self, none)
       and @keeps_meetings(old self, none)
       and @keeps_events(old self, none)
   }
@@ -609,7 +609,7 @@ fn Kernel.meet(edit self, caller: Slot, entry: Slot) {
     @differs_at(old self, caller, host)
       and @task(host).state is :ready(:met)
       and @task(host).guest == caller
-      and @task(caller).state is :being_served
+      and @is_serving(host, caller)
       and @task(caller).called == entry
   }
 
@@ -618,13 +618,17 @@ fn Kernel.meet(edit self, caller: Slot, entry: Slot) {
   @tasks[caller].called = entry
   @tasks[caller].state = :being_served
   @tasks[caller].outer_guest = outer
-  @tasks[caller].depth = proof_only(
-    Depth { meetings: if outer is some(guest) { @task(guest).depth.meetings + 1 } else { 0 } }
+  @tasks[caller].meeting = proof_only(
+    Meeting { server, depth: if outer is some(guest) { @task(guest).meeting.depth + 1 } else { 0 } }
   )
   @tasks[server].guest = caller
   proof if may_meet { consistent_by_parts(self) }
   prove if may_meet { @has_no_orphans() and @is_settled(server) }
+  prove if may_meet { @has_guest_at_own_entry(server) }
   @wake(server, :met)
+  prove if may_meet { @is_consistent() and @has_no_orphans() }
+  prove if may_meet { @is_settled(server) and @deadlines_are_ahead() }
+  prove if may_meet { @differs_at(old self, caller, host) }
   @rouse(server)
 }
 

@@ -61,18 +61,18 @@ spec fn Kernel.keeps_calls_whole(self, before: Kernel<Value>) -> Bool {
 
 spec fn TaskRecord.has_ended(self) -> Bool { @state is :finished or not @is_in_family() }
 
-// An entry lasts until its server ends or is told that it's cancelled. Only then are its callers
-// turned away.
-spec fn Kernel.turns_away_only_at_end(self, before: Kernel<Value>) -> Bool {
+// An entry lasts until it's retired, or its server ends or is told that it's cancelled. Only then
+// are its callers turned away.
+spec fn Kernel.turns_away_only_at_end(self, before: Kernel<Value>, retired: Slot?) -> Bool {
   (every slot: Slot {
     was = before.entry(slot)
-    if was.is_in_use() and @task(was.server).may_have_entries() {
+    if was.is_in_use() and @task(was.server).may_have_entries() and slot != retired {
       @entry(slot).serial == was.serial and @entry(slot).server == was.server
     }
   })
     and every slot: Slot {
       if before.task(slot).state is :queued and @task(slot).state is :ready(:turned_away) {
-        not @task(before.server_of(slot)).may_have_entries()
+        before.task(slot).called == retired or not @task(before.server_of(slot)).may_have_entries()
       }
     }
 }
@@ -81,7 +81,7 @@ spec fn Kernel.turns_away_only_at_end(self, before: Kernel<Value>) -> Bool {
 spec fn Kernel.keeps_meetings(self, before: Kernel<Value>, but: Slot?) -> Bool {
   every slot: Slot {
     if before.task(slot).stage() is :accepted and slot != but {
-      @task(slot).stage() is :accepted and @task(slot).called == before.task(slot).called
+      @is_serving(before.server_of(slot), slot) and @task(slot).called == before.task(slot).called
     }
   }
 }
@@ -141,7 +141,7 @@ spec fn Kernel.is_news(self, event: Event<Value>) -> Bool {
       and task.guest == caller.slot
       and @task(caller.slot).serial == caller.serial
       and @task(caller.slot).called == entry.slot
-      and @entry(entry.slot).serial == entry.serial
+      and @is_own_entry(event.task, entry)
     :served(value) => task.state is :ready(:served) and identical(task.value, some(value))
     :timed_out(value) => task.state is :ready(:timed_out) and identical(task.value, some(value))
     :turned_away(value) => task.state is :ready(:turned_away) and identical(task.value, some(value))
@@ -160,17 +160,21 @@ pub proof fn accepted_calls_have_servers<Value: Owned>(kernel: Kernel<Value>, ca
 }
 
 spec fn Kernel.has_just_accepted(self, before: Kernel<Value>, caller: Slot) -> Bool {
-  was = before.task(caller)
-  @task(caller).stage() is :accepted
-    and not (was.stage() is :accepted and was.called == @task(caller).called)
+  task = @task(caller)
+  task.stage() is :accepted
+    and not (before.is_serving(task.meeting.server, caller)
+      and before.task(caller).called == task.called)
 }
 
-// A server gets a `met` event just when it has accepted a caller, and that caller is its guest.
+// A server gets a `met` event just when it has accepted a caller, which is always at one of its own
+// entries, and that caller is its guest.
 spec fn Kernel.reports_meetings(self, before: Kernel<Value>) -> Bool {
   (every caller: Slot {
     server = @task(@server_of(caller))
     if @has_just_accepted(before, caller) {
-      server.state is :ready(:met) and server.guest == caller
+      server.state is :ready(:met)
+        and server.guest == caller
+        and @has_guest_at_own_entry(@server_of(caller))
     }
   })
     and every server: Slot {
@@ -277,6 +281,12 @@ pub proof fn parents_are_older<Value: Owned>(kernel: Kernel<Value>, child: Slot,
 spec fn Kernel.has_touched_call(self, server: Slot) -> Bool {
   any caller: Slot {
     @task(caller).stage() is :accepted | :requeued and @server_of(caller) == server
+  }
+}
+
+spec fn Kernel.has_requeued_call(self, entry: Slot) -> Bool {
+  any caller: Slot {
+    @task(caller).stage() is :requeued and @task(caller).called == entry
   }
 }
 
