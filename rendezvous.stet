@@ -95,6 +95,9 @@ pub type Kernel<Value: Owned> {
   claim every pub method except [value, retire_entry] {
     if (old self).is_sound() { @turns_away_only_at_end(old self, none) }
   }
+  claim every pub method except [value] {
+    if (old self).is_sound() { @revives_no_entry(old self) }
+  }
   claim every pub method except [value, select] {
     if (old self).is_sound() { @obeys_conditions(old self, []) }
   }

@@ -421,6 +421,7 @@ fn Kernel.begin_wait(edit self, server: Slot, arms: [Arm], otherwise: Otherwise)
   }
 
   claim if may_wait { @tells_just_the_marked(old self, none, none) }
+  claim if may_wait { @revives_no_entry(old self) }
 
   claim if may_wait {
     @keeps_arrival_order(old self)

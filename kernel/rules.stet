@@ -77,6 +77,18 @@ spec fn Kernel.turns_away_only_at_end(self, before: Kernel<Value>, retired: Slot
     }
 }
 
+// Whether this handle's entry has gone, and its serial number has been used up.
+spec fn Kernel.is_gone(self, entry: Entry) -> Bool {
+  @entry(entry.slot).serial != entry.serial and entry.serial <= @last_serial
+}
+
+// An entry that has gone stays gone, so its handle never matches the one that gets its record.
+spec fn Kernel.revives_no_entry(self, before: Kernel<Value>) -> Bool {
+  every entry: Entry {
+    if before.is_gone(entry) { @is_gone(entry) }
+  }
+}
+
 // No meeting has ended, unless it's this caller's.
 spec fn Kernel.keeps_meetings(self, before: Kernel<Value>, but: Slot?) -> Bool {
   every slot: Slot {
