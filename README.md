@@ -78,6 +78,7 @@ fn main() {
 | Call | What it does |
 |-|-|
 | `spawn(parent)`, `add_entry(server)` | Take a record from the fixed tables. Records are reused, and a stale handle never reaches the new owner. |
+| `retire_entry(server, entry)` | Gives an entry's record back at once, and turns away its callers. The server goes on running. |
 | `call(caller, entry, value, until)` | Waits to be `served`, `timed_out`, `turned_away` or `cancelled`. Each gives the value back. |
 | `select(server, [entry.when(condition), …], otherwise)` | Accepts one call. With no caller it can `:wait`, wait `:until` a time, or `:offer_to_end`. |
 | `value(server)`, `caller(server)` | Give the value, in place, and the caller of the innermost meeting. |
@@ -91,17 +92,21 @@ fn main() {
 
 **Cancelling lets a task clean up, and never breaks a call.** The `cancelled` event ends a select, a sleep or a call that no server has touched. A marked task that isn't in one is told in place of its next, so one that never waits again is never told. An accepted call is still served, and a server isn't told while it's in a meeting or a forwarded caller waits for it. Once a task is told its entries are gone, but it can call and sleep as usual, and it's up to the runtime to `finish` it. NOTES.md has the exact rules.
 
+**Retiring an entry never breaks a call either.** A meeting that began there goes on. A forwarded caller can't be turned away, so while one waits at that entry, `retire_entry` is refused with `owes_reply`. Accept the callers there until it's granted.
+
 **A finished task keeps its record** until all its descendants have ended, so leave room for those in `max_tasks`. Workers that each spawn a successor and then finish will use it up, though only two are ever alive. Have one lasting parent spawn them all instead.
 
-A call and its reply take about 40 ns, or about 300 ns with a million timed callers waiting (bench/main.stet). A task with one entry takes about 180 bytes. A select looks at each of its arms, a deadline costs the logarithm of how many are set, and making or taking back an offer to end visits the ancestors that it makes idle or busy. A cancel visits the task's family, their entries and the callers there, and takes back any offers in the same way. Cancelling a million sleepers takes about 0.2 s, however deep the family is.
+A call and its reply take about 40 ns, or about 300 ns with a million timed callers waiting (bench/main.stet). A task with one entry takes about 180 bytes. A select looks at each of its arms, a deadline costs the logarithm of how many are set, and making or taking back an offer to end visits the ancestors that it makes idle or busy. A cancel visits the task's family, their entries and the callers there, and takes back any offers in the same way. Cancelling a million sleepers takes about 0.2 s, however deep the family is. Retiring an entry visits only the callers there, and a million sessions that each add, use and retire one take about 0.06 s.
 
 ## What's proved and what's tested
 Proved of the kernel, after any series of requests:
-- **A call is withdrawn untouched or served to completion.** Once it's accepted it can't time out, be cancelled or be turned away, even if it's forwarded, and its server can't end. Only the server that's in a meeting with it can change its value, which goes back to the task that sent it. A call that's still waiting times out when the clock reaches its deadline, and no sooner. It's turned away only if its server ends or is told that it's cancelled.
+- **A call is withdrawn untouched or served to completion.** Once it's accepted it can't time out, be cancelled or be turned away, even if it's forwarded, and its server can't end. Only the server that's in a meeting with it can change its value, which goes back to the task that sent it. A call that's still waiting times out when the clock reaches its deadline, and no sooner. It's turned away only if its entry is retired, or its server ends or is told that it's cancelled.
 - **Callers at one entry are accepted in arrival order, and only while it's open.** Only an arm whose condition holds opens an entry, and only until that select ends. A call at an open entry is accepted at once, whatever its deadline, and a select with callers at several takes the one who arrived first. The exception is a request from a marked task that's told instead.
 - **Servers end together only when their parent has finished, and all its other descendants have finished or are offering to.** A parent that's shut down with them counts as finished. They do end as soon as that's so and none of them has a call that's half served.
 - **A cancel marks just the task and its descendants, even below one that has finished. Only a marked task is told, and only once.** A stale handle does nothing, and a child starts marked just when its parent is marked and not yet told.
 - **A marked task is never left in a select, a sleep or an untouched call, unless it's held back** by a meeting or a forwarded caller. It's told at once if it's in one, or else in place of its next, and never while it's held back. Its entries go then, and no caller is left at them.
+- **Retiring frees just that entry, and turns away just the callers who wait there.** The other entries and their queues stay as they were, and so does every other task, including the server and any caller that it's serving. It's granted just when the task is running, the entry is its own and no forwarded caller waits there.
+- **Once an entry has gone, its handle never reaches the one that gets its record.** No call to it is queued or accepted, and `select`, `forward` and `retire_entry` refuse it.
 - Unless its task is told instead, a select that finds no caller waits as it was asked to. It keeps its open entries, and any offer to end, until it gets a caller, reaches its deadline, is interrupted, is cancelled or is shut down. A sleep lasts until its deadline, unless it's interrupted or cancelled. Only `advance` moves the clock.
 - Each meeting gives its server a `met` event, which names the entry and the caller.
 - An event is neither lost nor changed while it waits, and `next` returns it once.
@@ -119,5 +124,5 @@ Where the kernel's proofs stop:
 - Nothing ties a handle to the kernel that made it, so one from another kernel may panic or name the wrong task.
 
 Only tested:
-- In the kernel: the order of events, including a cancellation's, how long a cancel takes, that nested meetings end innermost first, that a stale handle never reaches a record's new owner, when `spawn` and `add_entry` are refused, which reason a refusal gives, and what `caller`, `waiting_at`, `is_callable` and `next_deadline` return. The kernel is compared with a plain model on random requests, and a million tasks are run through the built code.
+- In the kernel: the order of events, including those of a cancellation or a retired entry, how long a cancel or retiring takes, that nested meetings end innermost first, that a stale task handle never reaches its record's new owner, when `spawn` and `add_entry` are refused, which reason a refusal gives, and what `caller`, `waiting_at`, `is_callable` and `next_deadline` return. The kernel is compared with a plain model on random requests, and a million tasks are run through the built code.
 - What `script` does, including its cancel step and cleanup. It's tested on examples, on scripts that are nested 300,000 deep, and on random scripts, whose reports are checked against the rules and compared with a plain interpreter's.
