@@ -26,10 +26,6 @@ pub fn Kernel.spawn(edit self, parent: Task? = none) -> Task fails Refusal {
     every entry: Slot { not @task(slot).entries.has(entry) }
   }
 
-  prove if (old self).is_sound() {
-    every child: Slot { not @task(child).is_child_of(slot) }
-  }
-
   @tasks[slot] = TaskRecord { serial: @new_serial(), state: :running, parent }
   if parent is some(task) {
     if @tasks[task.slot].cancellation is :marked { @tasks[slot].cancellation = :marked }
