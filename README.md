@@ -99,18 +99,20 @@ fn main() {
 A call and its reply take about 40 ns, or about 300 ns with a million timed callers waiting (bench/main.stet). A task with one entry takes about 180 bytes. A select looks at each of its arms, a deadline costs the logarithm of how many are set, and making or taking back an offer to end visits the ancestors that it makes idle or busy. A cancel visits the task's family, their entries and the callers there, and takes back any offers in the same way. Cancelling a million sleepers takes about 0.2 s, however deep the family is. Retiring an entry visits only the callers there, and a million sessions that each add, use and retire one take about 0.06 s.
 
 ## What's proved and what's tested
+A cancel first *marks* a task, which is *told* when it gets its `cancelled` event. The rules below have one exception: if a task is told in place of a call, a select or a sleep, that request neither waits nor meets anyone.
+
 Proved of the kernel, after any series of requests:
-- **A call is withdrawn untouched or served to completion.** Once it's accepted it can't time out, be cancelled or be turned away, even if it's forwarded, and its server can't end. Only the server that's in a meeting with it can change its value, which goes back to the task that sent it. A call that's still waiting times out when the clock reaches its deadline, and no sooner. It's turned away only if its entry is retired, or its server ends or is told that it's cancelled.
-- **Callers at one entry are accepted in arrival order, and only while it's open.** Only an arm whose condition holds opens an entry, and only until that select ends. A call at an open entry is accepted at once, whatever its deadline, and a select with callers at several takes the one who arrived first. The exception is a request from a marked task that's told instead.
+- **A call is withdrawn untouched or served to completion.** Once it's accepted it can't time out, be cancelled or be turned away, even if it's forwarded, and its server can't end. Only the server that's in a meeting with it can change its value, which goes back to the task that sent it. A timed call that hasn't been accepted times out when the clock reaches its deadline, and no sooner. A call is turned away only if its entry is retired, or its server ends or is told that it's cancelled.
+- **Callers at one entry are accepted in arrival order, and only while it's open.** Only an arm whose condition holds opens an entry, and only until that select ends. A call at an open entry is accepted at once, whatever its deadline, and a select with callers at several takes the one who arrived first.
 - **Servers end together only when their parent has finished, and all its other descendants have finished or are offering to.** A parent that's shut down with them counts as finished. They do end as soon as that's so and none of them has a call that's half served.
-- **A cancel marks just the task and its descendants, even below one that has finished. Only a marked task is told, and only once.** A stale handle does nothing, and a child starts marked just when its parent is marked and not yet told.
-- **A marked task is never left in a select, a sleep or an untouched call, unless it's held back** by a meeting or a forwarded caller. It's told at once if it's in one, or else in place of its next, and never while it's held back. Its entries go then, and no caller is left at them.
-- **Retiring frees just that entry, and turns away just the callers who wait there.** The other entries and their queues stay as they were, and so does every other task, including the server and any caller that it's serving. It's granted just when the task is running, the entry is its own and no forwarded caller waits there.
+- **A cancel marks just the task and its descendants, even below one that has finished. Only a marked task is told, and only once.** A child starts marked just when its parent is marked and not yet told.
+- **A marked task is never left in a select, a sleep or an untouched call, unless it's held back** by a meeting or a forwarded caller. It's never told while it's held back. Otherwise it's told at once if it's in such a wait, or else in place of its next. Its entries go when it's told, and no caller is left at them.
+- **Retiring frees just that entry, and turns away just the callers who wait there.** The other entries and their queues stay as they were, and so does every other task, including the server and any caller that it's serving. Retiring is granted just when the task is running, the entry is its own and no forwarded caller waits there.
 - **Once an entry has gone, its handle never reaches the one that gets its record.** No call to it is queued or accepted, and `select`, `forward` and `retire_entry` refuse it.
-- Unless its task is told instead, a select that finds no caller waits as it was asked to. It keeps its open entries, and any offer to end, until it gets a caller, reaches its deadline, is interrupted, is cancelled or is shut down. A sleep lasts until its deadline, unless it's interrupted or cancelled. Only `advance` moves the clock.
+- A select that finds no caller waits as it was asked to. It keeps its open entries, and any offer to end, until it gets a caller, reaches its deadline, is interrupted, is cancelled or is shut down. A sleep lasts until its deadline, unless it's interrupted or cancelled. Only `advance` moves the clock.
 - Each meeting gives its server a `met` event, which names the entry and the caller.
 - An event is neither lost nor changed while it waits, and `next` returns it once.
-- A request that's refused changes nothing. `call`, `select`, `reply`, `forward`, `sleep`, `finish` and `advance` are refused only for the reasons that `Refusal` lists.
+- A request that's refused changes nothing in the kernel. `call`, `select`, `reply`, `forward`, `sleep`, `finish` and `advance` are refused only when one of the reasons in `Refusal` applies.
 - No request that changes the kernel allocates memory.
 
 kernel/rules.stet states the rules, and the claims under `Kernel` apply them to every request, including any that's added later. They rest on kernel/soundness.stet, which says that the queues, the timers and the counts agree with the tasks' states. That's proved of a new kernel, and again after each request.
@@ -124,5 +126,10 @@ Where the kernel's proofs stop:
 - Nothing ties a handle to the kernel that made it, so one from another kernel may panic or name the wrong task.
 
 Only tested:
-- In the kernel: the order of events, including those of a cancellation or a retired entry, how long a cancel or retiring takes, that nested meetings end innermost first, that a stale task handle never reaches its record's new owner, when `spawn` and `add_entry` are refused, which reason a refusal gives, and what `caller`, `waiting_at`, `is_callable` and `next_deadline` return. The kernel is compared with a plain model on random requests, and a million tasks are run through the built code.
+- In the kernel, by comparing it with a plain model on random requests, and by running a million tasks through the built code:
+  - That the handle of a task that has ended never reaches the next task to get its record, in `cancel` or any other request.
+  - The order of events, including those of a cancellation or a retired entry, and that nested meetings end innermost first.
+  - When `spawn` and `add_entry` are refused, and which reason any refusal gives.
+  - What `caller`, `waiting_at`, `is_callable` and `next_deadline` return.
+  - How long requests take.
 - What `script` does, including its cancel step and cleanup. It's tested on examples, on scripts that are nested 300,000 deep, and on random scripts, whose reports are checked against the rules and compared with a plain interpreter's.
