@@ -47,3 +47,26 @@ These look deliberate, and README.md or NOTES.md names 1 to 5. I saw each of the
 5. **A loop that polls with a timeout of 0 stops the clock.** Another task's sleep of 1 tick hadn't ended when the run reached `max_steps`.
 6. **`max_steps` counts more than a script's steps,** and nothing says how many. `[:sleep(1)]` runs out with a limit of 1, and `[:repeat(5, [:sleep(1)])]` with 10.
 7. **A refused `call` drops its value.** A unique value that a sleeping task tried to send had its cleanup run, and didn't come back. Relatedly, `Kernel<T>` doesn't compile for a `must finish` type, though README.md allows "any type that holds no borrows".
+
+## 2027-01-08, a second review, of commit 6fde84a
+I found no new bug. The code is the same as in the review above, so its bug is still open.
+
+I read the kernel and the script runner, and tried what that review didn't, from a separate package:
+- Every series of up to 6 steps, from 20 kinds, on a kernel of 3 tasks and 2 entries. I tried four starting setups, with events collected at once or late, which made 692 million series. Then I wound each one down. Nothing panicked, each value that came back went to its sender, and no accepted call was withdrawn. Every record came back, unless the tasks that were left were all stuck in calls. The search caught both of the faults that I planted in a scratch copy.
+- Four cores sharing one kernel behind a lock. All 800,000 calls got their own answer.
+- Values that could be copied by mistake: an 80 MB list and text, a map, a recursive variant and another kernel. A million calls with each took under 0.1 s. A value can also hold a handle.
+- Scripts of 300,000 tasks or steps: calls nested inside accepts, a barrier that's built on forwarding, a deadlock, many groups ending at once, deep cleanup, a mistake at the bottom of a deep step, and one deep step used twice. Each took under 2.5 s.
+- Scripts built for JavaScript and WebAssembly, nested 300,000 deep, and with ticks and values above 2^53.
+- `stet release` of the package, and of a program that imports it. Both passed.
+
+### For the owner to decide
+I saw each of these happen. They look deliberate, or are within what a ticket allows.
+
+1. **Workers that each cancel their group on failure take quadratic time.** This is 4 above, but it needs no deep family. main has the entry "in" and sleeps 100 ticks, and each of its children does `:call(Call { to: "main.in", timeout: 5, otherwise: [:cancel("main")] })`. That took 48 s with 100,000 children and 222 s with 200,000. If only the first of the 100,000 cancels, it takes 0.2 s, and the later cancels mark nobody new. The ticket lets each cancel visit the family.
+2. **The process's memory still grows after the kernel is made.** With 5 million tasks and entries, resident memory was 744 MiB after `Kernel.new`, and 859 MiB once every task had a deadline. With no deadlines it didn't grow. That's 24 bytes for each deadline. No request allocates, but `new` "takes all the memory that the kernel will ever use", so a runtime that's near a memory limit could pass `new` and run out later.
+3. **A scripted forward that fails looks like success to the caller.** The demo's counter has `body: [:forward("kitchen.bake")]`. With such a counter and a cancelled kitchen, a caller that sent 99 was "served with 99", and its fallback didn't run. Only the history says that it wasn't forwarded. An `:answer` after the forward can tell the caller, but the demo has none.
+4. **Grouping servers under a task with no steps ends them at tick 0.** With main above "services" above "kitchen", the kitchen was shut down at once, and main's call at tick 1 was turned away. The run ended with "every task has ended". NOTES.md has the rule, but README.md only says that servers end "once nobody could call again".
+5. **A root task's offer to end is never taken.** A root that serves its one child, and offers to end, is reported as deadlocked after the child has finished. Only the comment on `spawn` says so.
+6. **Cleanup that hangs can't be cancelled.** A task whose cleanup made an untimed call to a closed entry ignored a second cancel, and the run ended in deadlock. The ticket asks for that, but README.md doesn't advise a timeout on calls in cleanup.
+
+I also timed a cost that the owner has accepted. In a line of 100,000 idle servers, each the child of the one before, 100,000 calls to the last took 176 s.
