@@ -43,3 +43,57 @@ test "a script's report gives the kernel's reason" {
   report = run(Script { name: "main", steps: [:call(Call { to: "box.a" })], children: [box] })
   expect "{report.ending}" == "box: {half_served}"
 }
+
+// Each way that an entry can be of no use to a server.
+type Loss = retired | record_reused | server_finished | server_told | server_shut_down | foreign
+
+// Each request that's refused for its entry.
+type Use = select | retire | forward
+
+test "however an entry was lost, each request that names it says so" {
+  var kernel = Kernel<Text>(5, 3)
+  Shop { clerk, buy, sell, ann, bob, .. } = open_shop(edit kernel)
+  kernel.call(ann, buy, "1")
+  kernel.select(clerk, [buy.open()])
+  _ = events(edit kernel)
+
+  (loss, use) = (each(Loss.all), each(Use.all))
+  other = kernel.spawn(bob)
+  theirs = kernel.add_entry(other)
+  match loss {
+    :retired | :record_reused => kernel.retire_entry(clerk, sell)
+    :server_finished => kernel.finish(other)
+    :server_told => {
+      kernel.sleep(other, 9)
+      kernel.cancel(other)
+    }
+    :server_shut_down => {
+      kernel.select(other, [], :offer_to_end)
+      kernel.finish(bob)
+    }
+    :foreign => {}
+  }
+
+  if loss == :record_reused { expect kernel.add_entry(clerk).slot == sell.slot }
+  entry = if loss is :retired | :record_reused { sell } else { theirs }
+  match use {
+    :select => expect reason(() => kernel.select(clerk, [entry.open()])) == gone_or_foreign
+    :retire => expect reason(() => kernel.retire_entry(clerk, entry)) == gone_or_foreign
+    :forward => expect reason(() => kernel.forward(clerk, entry))
+      == if loss == :foreign { "granted" } else { nowhere_to_forward }
+  }
+}
+
+test "wherever a call is half served, each request that would strand it says so" {
+  var kernel = Kernel<Text>(4, 2)
+  Shop { clerk, buy, sell, ann, .. } = open_shop(edit kernel)
+  kernel.call(ann, buy, "1")
+  kernel.select(clerk, [buy.open()])
+  _ = events(edit kernel)
+  if each(none, some(buy), some(sell)) is some(entry) {
+    kernel.forward(clerk, entry)
+    expect reason(() => kernel.retire_entry(clerk, entry)) == half_served
+  }
+
+  expect reason(() => kernel.finish(clerk)) == half_served
+}
