@@ -1,7 +1,6 @@
 # Notes
 ## Open questions
 - Should a server be able to retire an entry where a forwarded caller waits? The ticket turns away every caller there, but that call has been accepted once, so rule 1 says that it has to be served. For now the request is refused, as `owes_reply`, until the server has accepted each forwarded caller there.
-- May the messages of `not_own_entry` and `owes_reply` be reworded? They speak of accepting and finishing, though retiring is now refused with them too. They're unchanged, since programs that never retire an entry print them.
 
 ## Rules that must always hold
 1. A call, whether timed, cancelled or neither, is either withdrawn untouched or served to completion.

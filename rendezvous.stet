@@ -50,11 +50,11 @@ pub table Refusal   | message: Str {
   too_many_tasks    | "all of the kernel's max_tasks records are in use"
   too_many_entries  | "all of the kernel's max_entries records are in use"
   not_running       | "the task isn't running"
-  not_own_entry     | "a task can only accept at its own entries"
+  not_own_entry     | "the entry has gone, or is another task's"
   no_open_entry     | "every entry is closed, so the task would wait forever"
   no_meeting        | "the task isn't serving a call"
-  server_has_ended  | "a call can't be forwarded to a server that has ended"
-  owes_reply        | "a task can't finish while it has a call that's half served"
+  server_has_ended  | "a call can't be forwarded to an entry that has gone"
+  owes_reply        | "a task can't finish, or retire an entry, if that would leave a call half served"
   time_ran_backward | "the clock can't be set back"
 }
 
