@@ -11,24 +11,31 @@ const variables: List<Text> = ["x", "y"]
 // The depth is the number of steps around this place.
 type Place { task: Int, depth: Int = 0, is_in_accept: Bool = false, is_cleanup: Bool = false }
 
-type Author { rng: Rng, may_cancel: Bool, parents: List<Int?> = [none] }
+type Author { rng: Rng, may_cancel: Bool, may_spin: Bool = false, parents: List<Int?> = [none] }
 
 test "a script does just what the plain interpreter does" (seed: u64) {
   set_time_limit(120s)
   var author = Author { rng: random.new(seed), may_cancel: each(false, true) }
-  for task in 1..tasks { author.parents.push(author.rng.below(task)) }
+  author.choose_parents()
   for _ in 0..4 {
     root = author.script(0)
-    report = run(root, max_steps: 600)
-
-    // The two count their steps differently, and the plain one never takes three times as many.
-    expected = interpret(root, max_steps: 1800)
-    if report.ending == :out_of_steps {
-      expect report.history == expected.history.first_items(report.history.size)
-    } else {
-      expect report == expected
-    }
+    expect run(root, max_steps: 600) == interpret(root, max_steps: 600)
   }
+}
+
+test "a run stops just where the plain interpreter does, even in an endless loop" (seed: u64) {
+  set_time_limit(120s)
+  var author = Author { rng: random.new(seed), may_cancel: true, may_spin: each(false, true) }
+  author.choose_parents()
+  root = author.script(0)
+  for _ in 0..4 {
+    max_steps = Size(author.rng.below(100))
+    expect run(root, max_steps) == interpret(root, max_steps)
+  }
+}
+
+fn Author.choose_parents(edit self) {
+  for task in 1..tasks { @parents.push(@rng.below(task)) }
 }
 
 fn Author.script(edit self, task: Int) -> Script {
@@ -63,6 +70,7 @@ fn Author.steps(edit self, around: Place) -> List<Step> {
 
 fn Author.step(edit self, place: Place) -> Step {
   if @may_cancel and @rng.chance(0.1) { return :cancel("t{@rng.below(tasks)}") }
+  if @may_spin and @rng.chance(0.1) { return :repeat_while(:always, @steps(place)) }
 
   to = "t{(place.task + 1 + @rng.below(tasks - 1)) % tasks}.{entries[@rng.below(2)]}"
   variable = variables[@rng.below(2)]

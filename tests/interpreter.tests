@@ -3,7 +3,12 @@
 import ../script { Accept, Amount, Condition, Ending, Happening, Report, Script, Step }
 import ./model { Model, ModelTask, Outcome }
 
-type Work = step(Step) | end_of_accept
+type Work =
+  | step(Step)
+  | end_of_accept
+  // What's left of a loop that has begun.
+  | passes(Int, List<Step>)
+  | passes_while(Condition, List<Step>)
 
 type Actor {
   name: Text,
@@ -17,6 +22,7 @@ type Actor {
 }
 
 type Interpreter {
+  steps_left: Int,
   model: Model = Model {},
   actors: List<Actor> = [],
   entry_names: List<Text> = [],
@@ -25,9 +31,9 @@ type Interpreter {
 }
 
 pub fn interpret(root: Script, max_steps: Int) -> Report {
-  var interpreter = Interpreter {}
+  var interpreter = Interpreter { steps_left: max_steps }
   interpreter.add(root, none)
-  ending = interpreter.run(max_steps) catch e { e }
+  ending = interpreter.run() catch e { e }
   Report { history: interpreter.history, ending }
 }
 
@@ -50,8 +56,8 @@ fn Interpreter.add(edit self, script: Script, parent: Int?) {
   for child in script.children { @add(child, id) }
 }
 
-fn Interpreter.run(edit self, max_steps: Int) -> Ending fails Ending {
-  for _ in 0..max_steps {
+fn Interpreter.run(edit self) -> Ending fails Ending {
+  loop {
     if @turns.first() is some(id) {
       @work(id)
       if @model.tasks[id].phase != :running { _ = @turns.remove(0) }
@@ -65,8 +71,12 @@ fn Interpreter.run(edit self, max_steps: Int) -> Ending fails Ending {
       if @model.tasks[id].phase == :running { @turns.push(id) }
     }
   }
+}
 
-  :out_of_steps
+// Each step that a task begins counts one, and so does each pass through a loop's body.
+fn Interpreter.count(edit self) fails Ending {
+  if @steps_left == 0 { fail :out_of_steps }
+  @steps_left -= 1
 }
 
 fn Interpreter.ending(self) -> Ending {
@@ -81,6 +91,10 @@ fn Interpreter.ending(self) -> Ending {
 fn Interpreter.work(edit self, id: Int) fails Ending {
   match @actors[id].to_do.pop() {
     some(:step(step)) => @take_step(id, step)
+    some(:passes(left, body)) => if left > 0 { @begin_pass(id, body, :passes(left - 1, body)) }
+    some(:passes_while(condition, body)) => {
+      if @holds(id, condition) { @begin_pass(id, body, :passes_while(condition, body)) }
+    }
     some(:end_of_accept) => {
       call = @model.meetings.remove(@meeting(id))
       @model.tell(call.caller, :served(call.value))
@@ -93,7 +107,14 @@ fn Interpreter.work(edit self, id: Int) fails Ending {
   }
 }
 
+fn Interpreter.begin_pass(edit self, id: Int, body: [Step], take rest: Work) fails Ending {
+  @count()
+  @actors[id].to_do.push(rest)
+  @do_next(id, body)
+}
+
 fn Interpreter.take_step(edit self, id: Int, step: Step) fails Ending {
+  @count()
   @actors[id].latest_step = step
   match step {
     :set(variable, amount) => @actors[id].variables[variable] = @amount(id, amount)
@@ -118,8 +139,8 @@ fn Interpreter.take_step(edit self, id: Int, step: Step) fails Ending {
     :branch(condition, then, otherwise) => {
       @do_next(id, if @holds(id, condition) { then } else { otherwise })
     }
-    :repeat(times, body) => for _ in 0..times { @do_next(id, body) }
-    :repeat_while(condition, body) => if @holds(id, condition) { @do_next(id, body + [step]) }
+    :repeat(times, body) => @actors[id].to_do.push(:passes(times, body))
+    :repeat_while(condition, body) => @actors[id].to_do.push(:passes_while(condition, body))
   }
 }
 
@@ -134,7 +155,7 @@ fn Interpreter.forward(edit self, id: Int, to: Str) {
   call.entry = @entry(to)
   @model.waiting.push(call)
   @note(:forwarded(caller, to))
-  while @actors[id].to_do.pop() is some(:step(_)) {}
+  while @actors[id].to_do.pop() is some(work) and work is not :end_of_accept {}
 }
 
 fn Interpreter.hear(edit self, id: Int, outcome: Outcome) {
