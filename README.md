@@ -36,6 +36,8 @@ script.stet lists the steps. demo/main.stet is a bakery with conditions, timeout
 
 The step `:cancel("name")` cancels a task and its descendants. A task that's told drops its other steps, runs its script's `cleanup`, and finishes.
 
+**`max_steps` counts steps and passes.** A step counts one each time that any task begins it, in cleanup too. Each pass through a loop's body counts one more, even if the body is empty. Nothing else counts, such as ending an accept, leaving a loop or finishing. A run stops at the limit only when a task is about to go over it, and that step or pass doesn't happen. The example above takes seven: main's call, and the server's loop, two passes, two selects and one answer.
+
 **Polling stops the clock.** Time only moves when no task can run, and a timeout of 0 takes none. So a task that polls in a loop keeps every sleeper asleep, and the run goes on until memory runs out. Poll with a timeout of at least 1, and give `max_steps` to a script that might never stop.
 
 ## Driving the kernel from your own runtime
@@ -132,4 +134,4 @@ Only tested:
   - When `spawn` and `add_entry` are refused, and which reason any refusal gives.
   - What `caller`, `waiting_at`, `is_callable` and `next_deadline` return.
   - How long requests take.
-- What `script` does, including its cancel step and cleanup. It's tested on examples, on scripts that are nested 300,000 deep, and on random scripts, whose reports are checked against the rules and compared with a plain interpreter's.
+- What `script` does, including its cancel step, its cleanup, how it counts steps and that a run with a limit ends. It's tested on examples, on scripts that are nested 300,000 deep, and on random scripts, whose reports are checked against the rules and compared with a plain interpreter's.

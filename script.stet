@@ -94,6 +94,9 @@ BadScript is Shown {
 
 // Runs a task and its descendants in simulated time, until none of them can go on. The same script
 // always gives the same report. Give `max_steps` for a script that might never stop.
+//
+// A step counts one each time that any task begins it, and each pass through a loop's body counts
+// one more. The run stops just before the step or pass that would go over `max_steps`.
 pub fn run(root: Script, max_steps: Size? = none) -> Report fails BadScript {
   program = compile(root)
   var machine = Machine(program) catch _ { panic("the kernel has room for the whole program") }

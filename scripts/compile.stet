@@ -25,6 +25,8 @@ type Declared {
 type Label = Int
 
 type Instruction =
+  // Begins each step and each pass through a loop's body. Nothing else counts toward `max_steps`.
+  | tally
   | set(Text, Formula)
   // A call that isn't served, or a select that times out, goes on to the next instruction.
   | call(Calling)
@@ -130,6 +132,7 @@ fn Compiler.add_task(edit self, task: Int, script: Script) fails BadScript {
       :label(label) => @place(label)
       :steps(block, scope) => {
         if block.is_empty() { continue }
+        @program.code.push(:tally)
         to_do.push(:steps(block[1..], scope))
         var pieces = @pieces_of(block[0], scope)
         pieces.reverse()
@@ -175,6 +178,7 @@ fn Compiler.pieces_of(edit self, step: Step, scope: Scope) -> List<Piece> fails 
         :instruction(:set_counter(counter, times)),
         :label(top),
         :instruction(:count_down(counter, end)),
+        :instruction(:tally),
         :steps(body, scope),
         :instruction(:jump(top)),
         :label(end),
@@ -185,6 +189,7 @@ fn Compiler.pieces_of(edit self, step: Step, scope: Scope) -> List<Piece> fails 
       [
         :label(top),
         :instruction(:jump_unless(@formula(:condition(condition), scope), end)),
+        :instruction(:tally),
         :steps(body, scope),
         :instruction(:jump(top)),
         :label(end),

@@ -47,8 +47,11 @@ fn Machine.new(program: Program) -> Machine {
 fn Machine.run(edit self, program: Program, max_steps: Size?) -> Ending {
   var steps = 0
   while @next_to_run(program) is some(task) {
-    if max_steps is some(limit) and steps >= limit { return :out_of_steps }
-    steps += 1
+    while program.code[@threads[task].next] is :tally {
+      if steps == max_steps { return :out_of_steps }
+      steps += 1
+      @threads[task].next += 1
+    }
 
     is_running = @step(program, task) catch e {
       name = program.tasks[task].name
@@ -85,6 +88,7 @@ fn Machine.step(edit self, program: Program, task: Int) -> Bool {
   instruction = program.code[@threads[task].next]
   @threads[task].next += 1
   match instruction {
+    :tally => panic("tallies are counted before an instruction is run")
     :set(variable, amount) => @threads[task].variables[variable] = @amount(amount, task)
     :call(call) => {
       until: Int? = if call.timeout is some(ticks) { @deadline_in(ticks) } else { none }
