@@ -7,4 +7,4 @@ if [ ! -r /proc/self/smaps_rollup ]; then
 fi
 
 stet build bench/memory.stet -o tmp/memory
-tmp/memory
+for load in deadlines small_calls large_calls; do tmp/memory $load; done
