@@ -8,7 +8,7 @@
 3. A caller is accepted only while the entry's condition holds.
 4. Servers end together only when their parent has finished and all its other children are finished or offering to.
 5. Every meeting, timeout and shutdown is reported exactly once, and a value goes back only to the caller that sent it.
-6. The kernel takes no more memory once it has been made.
+6. The kernel takes no more memory once it has been made, so no use of it adds to the process's resident memory.
 7. A request that's refused changes nothing.
 8. Only a marked task is told that it's cancelled, and only once.
 9. A marked task that hasn't been told is never left in a select, a sleep or an untouched call, unless it's being held back.

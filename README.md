@@ -134,4 +134,5 @@ Only tested:
   - When `spawn` and `add_entry` are refused, and which reason any refusal gives.
   - What `caller`, `waiting_at`, `is_callable` and `next_deadline` return.
   - How long requests take.
+- That using a kernel doesn't add to the process's resident memory. That depends on the compiler and the system, so it's measured on Linux, with small values and large ones.
 - What `script` does, including its cancel step, its cleanup, how it counts steps and that a run with a limit ends. It's tested on examples, on scripts that are nested 300,000 deep, and on random scripts, whose reports are checked against the rules and compared with a plain interpreter's.

@@ -10,6 +10,7 @@ part kernel/lifetimes, kernel/meetings, kernel/deadlines, kernel/cancellation
 part kernel/rules, kernel/soundness, kernel/steps, kernel/descent
 
 import ./kernel/chains { Chain, Links, Slot }
+import ./kernel/tables { resident_list }
 import ./kernel/timers { Timer, Timers }
 
 // A handle belongs to the kernel that made it. No two live tasks share a slot, and each is less
@@ -186,8 +187,8 @@ type EntryRecord {
   opened_by: Int = no_serial,
 }
 
-// Takes all the memory that the kernel will ever use. The limits are on what exists at one time,
-// and max_entries is for all the tasks together.
+// Takes all the memory that the kernel will ever use, and makes it resident. The limits are on what
+// exists at one time, and max_entries is for all the tasks together.
 pub fn Kernel.new(max_tasks: u32, max_entries: u32) -> Kernel<Value> {
   claim result.is_sound()
 
@@ -196,8 +197,8 @@ pub fn Kernel.new(max_tasks: u32, max_entries: u32) -> Kernel<Value> {
   vacant_entries = entry_links.chain_all()
   Kernel {
     now: 0,
-    tasks: List.filled_by(max_tasks, _ => TaskRecord<Value> {}),
-    entries: List.filled(max_entries, EntryRecord {}),
+    tasks: resident_list(max_tasks, () => TaskRecord<Value> {}),
+    entries: resident_list(max_entries, () => EntryRecord {}),
     queue_links,
     ready: Chain(),
     vacant_tasks,
