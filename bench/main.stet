@@ -121,6 +121,30 @@ fn retire_crowd(edit kernel: Kernel<Int>, callers: Int, is_one_queue: Bool) {
   insist(kernel.next() is none and kernel.next_deadline() is none)
 }
 
+// A crowd wait at an entry, with a forwarded caller behind them. Their server asks to retire the
+// entry, and serves one caller each time that it's refused.
+fn drain(edit kernel: Kernel<Int>, callers: Int) {
+  kernel = Kernel(max_tasks: u32(callers + 2), max_entries: 2)
+  server = kernel.spawn()
+  (door, side) = (kernel.add_entry(server), kernel.add_entry(server))
+  for number in 0..callers { kernel.call(kernel.spawn(), door, number) }
+  kernel.call(kernel.spawn(), side, callers)
+  kernel.select(server, [side.open()])
+  insist(kernel.next()?.task == server)
+  kernel.forward(server, door)
+
+  var refusals = 0
+  while kernel.is_callable(door) {
+    kernel.retire_entry(server, door) catch :owes_reply {
+      kernel.select(server, [door.open()])
+      serve(edit kernel, server, refusals)
+      refusals += 1
+    }
+  }
+
+  insist(refusals == callers + 1 and kernel.next() is none)
+}
+
 fn serve(edit kernel: Kernel<Int>, server: Task, sent: Int) {
   insist(kernel.next()?.task == server)
   kernel.value(server) += 1
@@ -160,5 +184,6 @@ fn main() -> u8 {
   time("sessions with one entry", size, (edit kernel) => sessions(edit kernel, size))
   time("sent home from one entry", size, (edit kernel) => retire_crowd(edit kernel, size, true))
   time("retired one by one", size, (edit kernel) => retire_crowd(edit kernel, size, false))
+  time("served before a retire", size, (edit kernel) => drain(edit kernel, size))
   0
 }
