@@ -1,6 +1,6 @@
 # Notes
 ## Open questions
-- Should a server be able to retire an entry where a forwarded caller waits? The ticket turns away every caller there, but that call has been accepted once, so rule 1 says that it has to be served. For now the request is refused, as `owes_reply`, until the server has accepted each forwarded caller there.
+None.
 
 ## Rules that must always hold
 1. A call, whether timed, cancelled or neither, is either withdrawn untouched or served to completion.
@@ -57,4 +57,4 @@
 - The server goes on running and gets no event. Retiring isn't a wait, so a marked task isn't told by it.
 - It's refused if the task isn't running, or else if the entry is another's or has gone, or else if a forwarded caller waits at that entry. One who waits at another entry doesn't matter.
 - A server may retire an entry during a meeting, even one that began there. The meeting goes on, and ends with a reply or a forward as usual.
-- Its time depends on the callers at that entry, and not on how many entries the server has.
+- Its time depends on the callers at that entry, and not on how many entries the server has. A refusal is quick however many callers wait.

@@ -94,7 +94,7 @@ fn main() {
 
 **Cancelling lets a task clean up, and never breaks a call.** The `cancelled` event ends a select, a sleep or a call that no server has touched. A marked task that isn't in one is told in place of its next, so one that never waits again is never told. An accepted call is still served, and a server isn't told while it's in a meeting or a forwarded caller waits for it. Once a task is told its entries are gone, but it can call and sleep as usual, and it's up to the runtime to `finish` it. NOTES.md has the exact rules.
 
-**Retiring an entry never breaks a call either.** A meeting that began there goes on. A forwarded caller can't be turned away, so while one waits at that entry, `retire_entry` is refused with `owes_reply`. Accept the callers there until it's granted.
+**Retiring an entry never breaks a call either.** A meeting that began there goes on. A forwarded caller can't be turned away, so while one waits at that entry, `retire_entry` is refused with `owes_reply`. Accept the callers there until it's granted. A refusal is quick however many of them wait, so you can ask again after each.
 
 **A finished task keeps its record** until all its descendants have ended, so leave room for those in `max_tasks`. Workers that each spawn a successor and then finish will use it up, though only two are ever alive. Have one lasting parent spawn them all instead.
 

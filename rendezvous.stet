@@ -187,6 +187,9 @@ type EntryRecord {
   serial: Int = no_serial,
   server: Slot = 0,
   callers: Chain = Chain(),
+  // How many of those callers were forwarded here.
+  forwarded_callers: u32 = 0,
+  forwarded: ProofOnly<SpecSet<Slot>> = proof_only(SpecSet()),
   // The ticket of the last select that found the entry open. Any later wait has another ticket, so
   // entries never have to be closed one by one.
   opened_by: Int = no_serial,

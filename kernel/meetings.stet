@@ -561,6 +561,8 @@ fn Kernel.enqueue(edit self, caller: Slot, entry: Slot) {
     server = @entries[entry].server
     @tasks[server].forwarded_callers += 1
     @tasks[server].forwarded = proof_only(@tasks[server].forwarded.with_key(caller))
+    @entries[entry].forwarded_callers += 1
+    @entries[entry].forwarded = proof_only(@entries[entry].forwarded.with_key(caller))
     proof if may_wait { consistent_by_parts(self) }
     prove if may_wait { @has_no_orphans() and @is_settled(server) }
     @rouse(server)
@@ -595,6 +597,8 @@ fn Kernel.dequeue(edit self, caller: Slot) {
     server = @entries[entry].server
     @tasks[server].forwarded_callers -= 1
     @tasks[server].forwarded = proof_only(@tasks[server].forwarded.without(caller))
+    @entries[entry].forwarded_callers -= 1
+    @entries[entry].forwarded = proof_only(@entries[entry].forwarded.without(caller))
   }
 }
 
