@@ -2,6 +2,7 @@
 // tasks there are in a crowd.
 import random
 import rendezvous { Entry, Event, Kernel, Task }
+import ../script { Call, Script }
 
 // One caller and one server, over and over.
 fn ping_pong(edit kernel: Kernel<Int>, rounds: Int) {
@@ -85,6 +86,32 @@ fn cancel_each(edit kernel: Kernel<Int>, servers: Int) {
     insist(kernel.next()?.task == server and kernel.next()?.cause == :turned_away(1))
     kernel.finish(server)
   }
+}
+
+// Each of a line of sleepers is cancelled in turn, from one end or the other.
+fn cancel_line(edit kernel: Kernel<Int>, sleepers: Int, is_from_top: Bool) {
+  var line: List<Task> = [kernel.spawn()]
+  for at in 1..sleepers { line.push(kernel.spawn(line[at - 1])) }
+  for task in line { kernel.sleep(task, 9) }
+
+  if not is_from_top { line.reverse() }
+  for at, target in line {
+    kernel.cancel(target)
+    told = if not is_from_top { line[at..at + 1] } else if at == 0 { line[..] } else { line[..0] }
+    for task in told {
+      insist(kernel.next() == Event { task, cause: :cancelled(none) })
+    }
+
+    insist(kernel.next() is none)
+  }
+}
+
+// Scripted workers all time out, and each cancels the whole group.
+fn cancel_group(workers: Int) {
+  call = Call { to: "main.in", timeout: 5, otherwise: [:cancel("main")] }
+  children = List.filled_by(workers, at => Script { name: "w{at}", steps: [:call(call)] })
+  report = script.run(Script { name: "main", entries: ["in"], steps: [:sleep(100)], children })
+  insist(report.ending == :all_ended and report.history.size == 3 * workers + 2)
 }
 
 // A server opens an entry for each session, in a kernel that has room for only one.
@@ -181,6 +208,9 @@ fn main() -> u8 {
   time("cancelled in a wide family", size, (edit kernel) => cancel_crowd(edit kernel, size, false))
   time("cancelled in a deep family", size, (edit kernel) => cancel_crowd(edit kernel, size, true))
   time("cancelled one by one", size, (edit kernel) => cancel_each(edit kernel, size))
+  time("cancelled from the top", size, (edit kernel) => cancel_line(edit kernel, size, true))
+  time("cancelled from the bottom", size, (edit kernel) => cancel_line(edit kernel, size, false))
+  time("scripts that cancel their group", size, (edit _kernel) => cancel_group(size))
   time("sessions with one entry", size, (edit kernel) => sessions(edit kernel, size))
   time("sent home from one entry", size, (edit kernel) => retire_crowd(edit kernel, size, true))
   time("retired one by one", size, (edit kernel) => retire_crowd(edit kernel, size, false))

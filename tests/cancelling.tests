@@ -157,3 +157,31 @@ test "a told task's entries are gone before its event is collected, but new ones
   kernel.cancel(bob)
   expect kernel.is_callable(tidy) and not kernel.is_callable(wrap)
 }
+
+test "a family that's cancelled again has its newcomers marked, however deep they are" {
+  var kernel = Kernel<Text>(5, 0)
+  p = kernel.spawn()
+  a = kernel.spawn(p)
+  b = kernel.spawn(a)
+  for task in [p, a, b] { kernel.sleep(task, 9) }
+  kernel.cancel(p)
+  expect events(edit kernel)
+    == [(p, :cancelled(none)), (a, :cancelled(none)), (b, :cancelled(none))]
+  kernel.cancel(p)
+  expect events(edit kernel) == []
+
+  n = kernel.spawn(b)
+  kernel.sleep(n, 9)
+  kernel.finish(a)
+  expect events(edit kernel) == []
+  kernel.cancel(p)
+  expect events(edit kernel) == [(n, :cancelled(none))]
+
+  m = kernel.spawn(n)
+  kernel.sleep(m, 9)
+  expect events(edit kernel) == []
+  kernel.cancel(b)
+  expect events(edit kernel) == [(m, :cancelled(none))]
+  kernel.cancel(p)
+  expect events(edit kernel) == [] and kernel.next_deadline() is none
+}

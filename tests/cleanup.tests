@@ -96,3 +96,19 @@ test "a task that finishes or is shut down before it's told doesn't clean up" {
     "every task has ended",
   ]
 }
+
+test "every worker that times out cancels the group, which is told once" {
+  timed = Call { to: "main.in", timeout: 5, otherwise: [:cancel("main")] }
+  children = ["a", "b"].map(name => Script { name, steps: [:call(timed)] })
+  expect lines(run(Script { name: "main", entries: ["in"], steps: [:sleep(100)], children })) == [
+    "5 a times out at main.in",
+    "5 b times out at main.in",
+    "5 a cancels main",
+    "5 main is cancelled",
+    "5 a finishes",
+    "5 b cancels main",
+    "5 b finishes",
+    "5 main finishes",
+    "every task has ended",
+  ]
+}
