@@ -106,6 +106,70 @@ fn cancel_line(edit kernel: Kernel<Int>, sleepers: Int, is_from_top: Bool) {
   }
 }
 
+// Where a new member of a family finds its parent.
+type Shape = deep | wide | bushy | comb
+
+// A random family is cancelled at each of its members in a random order, and often at the top. Some
+// of them are running or have finished, and each sleeper is told once.
+fn cancel_at_random(edit kernel: Kernel<Int>, members: Int, shape: Shape) {
+  var rng = random.new(1), family: List<Task> = [kernel.spawn()], untold = 0
+  top = family[0]
+  for at in 1..members {
+    parent = match shape {
+      :deep => at - 1 - rng.below(min(at, 3))
+      :wide => rng.below(min(at, 3))
+      :bushy => rng.below(at)
+      :comb => (at - 1) / 100 * 100
+    }
+
+    family.push(kernel.spawn(family[parent]))
+  }
+
+  rng.shuffle(edit family)
+  for task in family {
+    match rng.below(4) {
+      0 => {}
+      1 => kernel.finish(task)
+      else => {
+        kernel.sleep(task, 9)
+        untold += 1
+      }
+    }
+  }
+
+  for at, task in family {
+    kernel.cancel(task)
+    if at > members / 2 { kernel.cancel(top) }
+    while kernel.next() is some(event) {
+      insist(event.cause is :cancelled(none))
+      untold -= 1
+    }
+  }
+
+  insist(untold == 0 and kernel.next_deadline() is none)
+}
+
+// Short-lived tasks are spawned and cancelled, either beside a long line that has been cancelled or
+// at the end of it. Neither request may walk the line each time.
+fn cancel_newcomers(edit kernel: Kernel<Int>, rounds: Int, is_at_end: Bool) {
+  top = kernel.spawn()
+  var last = top
+  for _ in 1..rounds { last = kernel.spawn(last) }
+
+  parent = if is_at_end { last } else { top }
+  kernel.cancel(top)
+  kernel.sleep(parent, 9)
+  insist(kernel.next()?.task == parent)
+  for _ in 0..rounds {
+    task = kernel.spawn(parent)
+    kernel.sleep(task, 9)
+    insist(kernel.next() is none)
+    kernel.cancel(parent)
+    insist(kernel.next() == Event { task, cause: :cancelled(none) })
+    kernel.finish(task)
+  }
+}
+
 // Scripted workers all time out, and each cancels the whole group.
 fn cancel_group(workers: Int) {
   call = Call { to: "main.in", timeout: 5, otherwise: [:cancel("main")] }
@@ -210,6 +274,16 @@ fn main() -> u8 {
   time("cancelled one by one", size, (edit kernel) => cancel_each(edit kernel, size))
   time("cancelled from the top", size, (edit kernel) => cancel_line(edit kernel, size, true))
   time("cancelled from the bottom", size, (edit kernel) => cancel_line(edit kernel, size, false))
+  for shape in Shape.all {
+    time(
+      "cancelled at random, {shape}",
+      size,
+      (edit kernel) => cancel_at_random(edit kernel, size, shape),
+    )
+  }
+
+  time("newcomers beside a line", size, (edit kernel) => cancel_newcomers(edit kernel, size, false))
+  time("newcomers below a line", size, (edit kernel) => cancel_newcomers(edit kernel, size, true))
   time("scripts that cancel their group", size, (edit _kernel) => cancel_group(size))
   time("sessions with one entry", size, (edit kernel) => sessions(edit kernel, size))
   time("sent home from one entry", size, (edit kernel) => retire_crowd(edit kernel, size, true))

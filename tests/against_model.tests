@@ -67,6 +67,22 @@ test "lasting servers retire their entries just as in the plain model" (seed: u6
   while pair.next() {}
 }
 
+// Here a family is cancelled again and again while its members come and go.
+test "a changing family is cancelled just as in the plain model" (seed: u64) {
+  set_time_limit(120s)
+  var pair = Pair { rng: random.new(seed), kernel: Kernel(max_tasks, max_entries) }
+  pair.spawn(none)
+  requests: List<Request> = [:spawn, :spawn, :cancel, :select, :interrupt, :finish, :add_entry]
+  for _ in 0..150 {
+    pair.make(requests[pair.rng.below(requests.size)], pair.pick_task())
+    pair.model.apply_rules()
+    pair.compare_queries()
+    while pair.rng.chance(0.8) and pair.next() {}
+  }
+
+  while pair.next() {}
+}
+
 fn Pair.make(edit self, request: Request, task: Int) {
   match request {
     :spawn => @spawn(if @rng.chance(0.8) { task } else { none })
