@@ -14,7 +14,8 @@ None.
 9. A marked task that hasn't been told is never left in a select, a sleep or an untouched call, unless it's being held back.
 10. A retired entry's handle never reaches the entry that gets its record.
 11. Retiring an entry leaves the server's other entries, and the callers there, as they were.
-12. A script's run with a limit always ends.
+12. A cancel leaves the task and all its descendants marked, whatever was cancelled before.
+13. A script's run with a limit always ends.
 
 ## Other rules
 - A select with callers at several open entries takes the one who arrived first. A forwarded caller arrives anew.

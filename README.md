@@ -98,7 +98,9 @@ fn main() {
 
 **A finished task keeps its record** until all its descendants have ended, so leave room for those in `max_tasks`. Workers that each spawn a successor and then finish will use it up, though only two are ever alive. Have one lasting parent spawn them all instead.
 
-A call and its reply take about 40 ns, or about 300 ns with a million timed callers waiting (bench/main.stet). A task with one entry takes about 180 bytes. A select looks at each of its arms, a deadline costs the logarithm of how many are set, and making or taking back an offer to end visits the ancestors that it makes idle or busy. A cancel visits the task's family, their entries and the callers there, and takes back any offers in the same way. Cancelling a million sleepers takes about 0.2 s, however deep the family is. Retiring an entry visits only the callers there, and a million sessions that each add, use and retire one take about 0.06 s.
+A call and its reply take about 40 ns, or about 300 ns with a million timed callers waiting (bench/main.stet). A task with one entry takes about 190 bytes, all of which are resident once the kernel is made. A select looks at each of its arms, a deadline costs the logarithm of how many are set, and making or taking back an offer to end visits the ancestors that it makes idle or busy. Retiring an entry visits only the callers there, and a million sessions that each add, use and retire one take about 0.06 s.
+
+A cancel visits the task's family, their entries and the callers there, and takes back any offers. Cancelling a million sleepers takes about 0.2 s, however deep the family is. It doesn't go into a branch that has been cancelled and has gained no task since, so cancelling again is quick. **A family that has gained a task since it was last cancelled is visited again,** along the way down to each newcomer, with a look at each child of the tasks on that way. The first spawn in such a family visits the same ancestors. So it's slow to alternate spawning with cancelling a very deep or very wide family, and better to cancel just the newcomer.
 
 ## What's proved and what's tested
 A cancel first *marks* a task, which is *told* when it gets its `cancelled` event. The rules below have one exception: if a task is told in place of a call, a select or a sleep, that request neither waits nor meets anyone.

@@ -136,6 +136,9 @@ type TaskRecord<Value: Owned> {
   // The serial number of the task's latest wait. A lower one began earlier.
   ticket: Int = no_serial,
   cancellation: Cancellation = :unmarked,
+  // Whether a cancel has been through this task and its descendants since any of them last spawned.
+  // If so they're all marked, and later cancels pass them by.
+  is_swept: Bool = false,
 
   // As a caller. The value stays here for the whole call, which is why no buffer is needed.
   value: Value? = none,

@@ -39,7 +39,7 @@ pub fn Kernel.cancel(edit self, task: Task) {
     }
   }
 
-  @close_told_servers(task.slot)
+  @sweep_family(task.slot)
   prove if (old self).is_sound() { @is_sound() and @differs_in_dismissals(marked) }
 }
 
@@ -90,8 +90,9 @@ fn Kernel.mark_family(edit self, top: Slot) {
   }
 }
 
-// A task that's still to collect an earlier cancellation's event has no entries left to close.
-fn Kernel.close_told_servers(edit self, top: Slot) {
+// Follows `mark_family` over the same tasks, closes the entries of those who were told, and leaves
+// them all swept. A task that's still to collect an earlier cancellation's event has no entries.
+fn Kernel.sweep_family(edit self, top: Slot) {
   spec may_close = (old self).is_sound_but_for_entries() and every entry: Slot {
     server = (old self).entry(entry).server
     if (old self).entry(entry).is_in_use() and not (old self).task(server).may_have_entries() {
@@ -132,12 +133,26 @@ fn Kernel.close_told_servers(edit self, top: Slot) {
     }
 
     prove if may_close { @is_walkable() and @is_under(slot, top) }
-    slot = @next_in_family(slot, top) else return
+
+    // This has to come first, since the walk doesn't go below a task that's swept.
+    next = @next_in_family(slot, top)
+    @tasks[slot].is_swept = true
+    slot = next else return
+  }
+}
+
+// Tells a task and its ancestors that their family has grown. Nobody above an unswept task is
+// swept, so this only takes as long as the cancels that it undoes.
+fn Kernel.unsweep(edit self, parent: Slot) {
+  var slot = parent
+  while @tasks[slot].is_swept {
+    @tasks[slot].is_swept = false
+    slot = @tasks[slot].parent?.slot else return
   }
 }
 
 // Walks a family without a stack: a parent, and then its children oldest first, each followed by
-// its own descendants.
+// its own descendants. It doesn't go below a task that's swept.
 fn Kernel.next_in_family(self, slot: Slot, top: Slot) -> Slot? {
   spec may_walk = @is_walkable() and @is_under(slot, top)
 
@@ -157,7 +172,7 @@ fn Kernel.next_in_family(self, slot: Slot, top: Slot) -> Slot? {
     is_under_a_child(self, other, slot)
   }
 
-  if @tasks[slot].children.first() is some(child) { return child }
+  if not @tasks[slot].is_swept and @tasks[slot].children.first() is some(child) { return child }
 
   var at = slot
   while at != top {
