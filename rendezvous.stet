@@ -10,7 +10,7 @@ part kernel/lifetimes, kernel/meetings, kernel/deadlines, kernel/cancellation
 part kernel/rules, kernel/soundness, kernel/steps, kernel/descent
 
 import cost
-import ./kernel/chains { Chain, Links, Slot }
+import ./kernel/chains { Chain, Links, Slot, order_is_strict }
 import ./kernel/tables { resident_list }
 import ./kernel/timers { Timer, Timers }
 

@@ -32,7 +32,12 @@ pub fn Kernel.spawn(edit self, parent: Task? = none) -> Task fails Refusal {
     edit above = @tasks[task.slot]
     @sibling_links.push(edit above.children, slot)
     above.busy_children = proof_only(above.busy_children.with_key(slot))
+    proof if (old self).is_sound() { consistent_by_parts(self) }
+    prove if (old self).is_sound() { @has_no_orphans() }
+    prove if (old self).is_sound() { @is_sound_but_for_entries() and @sweeps_agree(task.slot) }
+    spec before = self
     @unsweep(task.slot)
+    proof if (old self).is_sound() { sweeps_change_nothing(before, self) }
   }
 
   proof if (old self).is_sound() { sound_by_parts(self) }
@@ -93,6 +98,7 @@ pub fn Kernel.retire_entry(edit self, server: Task, entry: Entry) fails Refusal 
     }
   }
 
+  proof if @is_sound() { entry_debts_are_calls(self, entry.slot) }
   if not @belongs_to(entry, @running_slot(server)) { fail :not_own_entry }
   if @entries[entry.slot].forwarded_callers > 0 { fail :owes_reply }
 

@@ -391,6 +391,15 @@ fn Kernel.accept(edit self, caller: Slot) {
     @has_no_orphans() and @is_settled(none) and @deadlines_are_ahead()
   }
 
+  prove if may_accept { @sweeps_agree(none) }
+  prove if may_accept {
+    @is_sound() and @task(server).state is :running and server != caller
+  }
+
+  prove if may_accept {
+    @entry(@task(caller).called).is_in_use() and @entry(@task(caller).called).server == server
+  }
+
   @meet(caller, @tasks[caller].called)
 }
 
@@ -496,6 +505,8 @@ fn Kernel.wait_for_caller(edit self, server: Slot, arms: [Arm]) {
     @entry(slot).serial == was.serial
       and @entry(slot).server == was.server
       and identical(@entry(slot).callers, was.callers)
+      and @entry(slot).forwarded_callers == was.forwarded_callers
+      and identical(@entry(slot).forwarded, was.forwarded)
       and @entry(slot).opened_by == if opens(arms, slot) { @last_serial } else { was.opened_by }
   }
 
@@ -506,6 +517,8 @@ fn Kernel.wait_for_caller(edit self, server: Slot, arms: [Arm]) {
       @entry(slot).serial == was.serial
         and @entry(slot).server == was.server
         and identical(@entry(slot).callers, was.callers)
+        and @entry(slot).forwarded_callers == was.forwarded_callers
+        and identical(@entry(slot).forwarded, was.forwarded)
         and @entry(slot).opened_by == if opens(arms[..at], slot) { ticket } else { was.opened_by }
     }
 
