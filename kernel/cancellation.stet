@@ -71,7 +71,6 @@ fn Kernel.mark_family(edit self, top: Slot) {
     }
   }
 
-  proof if may_mark { families_are_walkable(self) }
   var slot = top
   loop {
     invariant if may_mark { @is_sound_but_for_entries() }
@@ -155,10 +154,6 @@ fn Kernel.sweep_family(edit self, top: Slot) {
 
     spec before = self
     if @tasks[slot].state is :ready(:cancelled | :call_cancelled) { @close_entries(slot) }
-    prove every each: Slot {
-      if may_close { @task(each).is_swept == before.task(each).is_swept }
-    }
-
     proof if may_close {
       dismissals_add_up(old self, before, self)
       walks_agree(self, old self, top)
@@ -175,7 +170,6 @@ fn Kernel.sweep_family(edit self, top: Slot) {
       }
     }
 
-    prove if may_close { @is_walkable() and @is_under(slot, top) }
     prove every each: Slot {
       if may_close and (old self).task(slot).is_swept and (old self).is_under(each, slot) {
         (old self).task(each).is_swept
