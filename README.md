@@ -109,7 +109,7 @@ Proved of the kernel, after any series of requests:
 - **A call is withdrawn untouched or served to completion.** Once it's accepted it can't time out, be cancelled or be turned away, even if it's forwarded, and its server can't end. Only the server that's in a meeting with it can change its value, which goes back to the task that sent it. A timed call that hasn't been accepted times out when the clock reaches its deadline, and no sooner. A call is turned away only if its entry is retired, or its server ends or is told that it's cancelled.
 - **Callers at one entry are accepted in arrival order, and only while it's open.** Only an arm whose condition holds opens an entry, and only until that select ends. A call at an open entry is accepted at once, whatever its deadline, and a select with callers at several takes the one who arrived first.
 - **Servers end together only when their parent has finished, and all its other descendants have finished or are offering to.** A parent that's shut down with them counts as finished. They do end as soon as that's so and none of them has a call that's half served.
-- **A cancel marks just the task and its descendants, even below one that has finished. Only a marked task is told, and only once.** A child starts marked just when its parent is marked and not yet told.
+- **A cancel marks just the task and its descendants, even below one that has finished, and whatever was cancelled before. Only a marked task is told, and only once.** A child starts marked just when its parent is marked and not yet told.
 - **A marked task is never left in a select, a sleep or an untouched call, unless it's held back** by a meeting or a forwarded caller. It's never told while it's held back. Otherwise it's told at once if it's in such a wait, or else in place of its next. Its entries go when it's told, and no caller is left at them.
 - **Retiring frees just that entry, and turns away just the callers who wait there.** The other entries and their queues stay as they were, and so does every other task, including the server and any caller that it's serving. Retiring is granted just when the task is running, the entry is its own and no forwarded caller waits there.
 - **Once an entry has gone, its handle never reaches the one that gets its record.** No call to it is queued or accepted, and `select`, `forward` and `retire_entry` refuse it.
@@ -133,8 +133,8 @@ Only tested:
 - In the kernel, by comparing it with a plain model on random requests, and by running a million tasks through the built code:
   - That the handle of a task that has ended never reaches the next task to get its record, in `cancel` or any other request.
   - The order of events, including those of a cancellation or a retired entry, and that nested meetings end innermost first.
-  - When `spawn` and `add_entry` are refused, and which reason any refusal gives.
+  - When `spawn` and `add_entry` are refused, and which reason any refusal gives, in what words.
   - What `caller`, `waiting_at`, `is_callable` and `next_deadline` return.
-  - How long requests take.
+  - How long requests take, including refusals and repeated cancels.
 - That using a kernel doesn't add to the process's resident memory. That depends on the compiler and the system, so it's measured on Linux, with small values and large ones.
 - What `script` does, including its cancel step, its cleanup, how it counts steps and that a run with a limit ends. It's tested on examples, on scripts that are nested 300,000 deep, and on random scripts, whose reports are checked against the rules and compared with a plain interpreter's.

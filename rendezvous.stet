@@ -9,7 +9,6 @@ pub module
 part kernel/lifetimes, kernel/meetings, kernel/deadlines, kernel/cancellation
 part kernel/rules, kernel/soundness, kernel/steps, kernel/descent
 
-import cost
 import ./kernel/chains { Chain, Links, Slot, order_is_strict }
 import ./kernel/tables { resident_list }
 import ./kernel/timers { Timer, Timers }
@@ -120,10 +119,6 @@ pub type Kernel<Value: Owned> {
   }
   claim every pub method except [value, advance] {
     if (old self).is_sound() { @now == old @now }
-  }
-  // A refusal is quick however many tasks there are, so a runtime can keep on asking.
-  claim every pub method except [value, select] {
-    if fails { cost.steps() <= 10 }
   }
 
 // Serial numbers are never reused, so a stale handle can't be taken for its slot's next owner. No

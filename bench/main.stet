@@ -1,7 +1,7 @@
 // Times the kernel on a few loads, and panics if one gives a wrong answer. The argument is how many
 // tasks there are in a crowd.
 import random
-import rendezvous { Entry, Event, Kernel, Task }
+import rendezvous { Entry, Event, Kernel, Refusal, Task }
 import ../script { Call, Script }
 
 // One caller and one server, over and over.
@@ -236,6 +236,41 @@ fn drain(edit kernel: Kernel<Int>, callers: Int) {
   insist(refusals == callers + 1 and kernel.next() is none)
 }
 
+// A server in a full kernel has a crowd of children, entries and timed callers, with a forwarded
+// caller among them. Each request is refused over and over, which has to be quick.
+fn refusals(edit kernel: Kernel<Int>, crowd: Int) {
+  server = kernel.spawn()
+  forwarded = kernel.spawn()
+  door = kernel.add_entry(server)
+  kernel.call(forwarded, door, 0)
+  kernel.select(server, [door.open()])
+  insist(kernel.next()?.task == server)
+  for number in 1..crowd {
+    _ = kernel.add_entry(server)
+    kernel.call(kernel.spawn(server), door, number, until: number)
+  }
+
+  kernel.forward(server, door)
+  for _ in 0..crowd {
+    refuse(:too_many_tasks, () => { _ = kernel.spawn(server) })
+    refuse(:too_many_entries, () => { _ = kernel.add_entry(server) })
+    refuse(:owes_reply, () => kernel.retire_entry(server, door))
+    refuse(:owes_reply, () => kernel.finish(server))
+    refuse(:no_open_entry, () => kernel.select(server, [door.when(false)]))
+    refuse(:no_meeting, () => kernel.reply(server))
+    refuse(:no_meeting, () => kernel.forward(server, door))
+    refuse(:not_running, () => kernel.call(forwarded, door, 0))
+    refuse(:not_running, () => kernel.sleep(forwarded, 9))
+    refuse(:time_ran_backward, () => kernel.advance(-1))
+  }
+}
+
+fn refuse(reason: Refusal, request: fn() fails Refusal) {
+  var refusal: Refusal? = none
+  request() catch e { refusal = e }
+  insist(refusal == reason)
+}
+
 fn serve(edit kernel: Kernel<Int>, server: Task, sent: Int) {
   insist(kernel.next()?.task == server)
   kernel.value(server) += 1
@@ -289,5 +324,6 @@ fn main() -> u8 {
   time("sent home from one entry", size, (edit kernel) => retire_crowd(edit kernel, size, true))
   time("retired one by one", size, (edit kernel) => retire_crowd(edit kernel, size, false))
   time("served before a retire", size, (edit kernel) => drain(edit kernel, size))
+  time("rounds of ten refusals", size, (edit kernel) => refusals(edit kernel, size))
   0
 }

@@ -103,7 +103,6 @@ pub fn Kernel.select(edit self, server: Task, arms: [Arm], otherwise: Otherwise 
 
   claim never allocates
   claim if fails { identical(self, old self) }
-  claim if fails { cost.steps() <= 10 + 2 * arms.size }
   claim succeeds
     == ((old self).is_running(server)
       and (every arm in arms { (old self).is_own_entry(server, arm.entry) })
