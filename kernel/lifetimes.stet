@@ -134,8 +134,11 @@ pub fn Kernel.finish(edit self, task: Task) fails Refusal {
   spec finished = self
   @settle(slot)
 
-  // Without this, the proof needs a much longer search.
+  // Without these two steps, the proof needs a much longer search.
   proof if (old self).is_sound() { finish_ends_only_the_done(old self, finished, self, slot) }
+  prove every caller: Slot {
+    if (old self).is_sound() { not @has_just_accepted(old self, caller) }
+  }
 }
 
 fn TaskRecord.owes_reply(self) -> Bool { @guest is not none or @forwarded_callers > 0 }
