@@ -112,3 +112,37 @@ test "every worker that times out cancels the group, which is told once" {
     "every task has ended",
   ]
 }
+
+test "a call in cleanup outlasts a second cancel, and only a timeout limits it" {
+  (timeout, rest): (Size?, List<Text>) = each(
+    (none, ["10 main finishes", "10 w is turned away from main.log", "10 w finishes"]),
+    (3, ["3 w times out at main.log", "3 w finishes", "10 main finishes"]),
+  )
+
+  w = Script { name: "w", steps: [:sleep(100)], cleanup: [:call(Call { to: "main.log", timeout })] }
+  steps: List<Step> = [:cancel("w"), :sleep(1), :cancel("w"), :sleep(9)]
+  start: List<Text> = ["0 main cancels w", "0 w is cancelled", "1 main cancels w"]
+  expect lines(run(Script { name: "main", entries: ["log"], steps, children: [w] }))
+    == start + rest + ["every task has ended"]
+}
+
+test "an answer after a forward to a cancelled server tells the caller that it failed" {
+  cake = Accept { entry: "cake", body: [:forward("kitchen.bake"), :answer(:number(-1))] }
+  children: List<Script> = [
+    Script { name: "counter", entries: ["cake"], steps: [serve([cake])] },
+    Script { name: "kitchen", entries: ["bake"], steps: [serve([Accept { entry: "bake" }])] },
+  ]
+
+  steps: List<Step> = [:cancel("kitchen"), :sleep(1), call("counter.cake", 99)]
+  expect lines(run(Script { name: "main", steps, children })) == [
+    "0 main cancels kitchen",
+    "0 kitchen is cancelled",
+    "0 kitchen finishes",
+    "1 counter.cake accepts main with 99",
+    "1 main can't be forwarded to kitchen.bake, which has ended",
+    "1 main is served with -1",
+    "1 main finishes",
+    "1 main's servers end together: counter",
+    "every task has ended",
+  ]
+}

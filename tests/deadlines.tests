@@ -67,3 +67,26 @@ test "waits end by deadline, and then in the order that they began" {
   expect events(edit kernel) == [(bob, :woke), (cat, :woke), (ann, :timed_out("a"))]
   expect kernel.advance(9) fails :time_ran_backward
 }
+
+test "a kernel with no room still keeps time" {
+  var kernel = Kernel<Text>(max_tasks: 0, max_entries: 0)
+  expect kernel.spawn() fails :too_many_tasks
+  expect events(edit kernel) == [] and kernel.next_deadline() is none
+  expect kernel.advance(5) succeeds
+  expect kernel.advance(4) fails :time_ran_backward
+}
+
+test "the last tick is a deadline like any other" {
+  var kernel = Kernel<Text>(max_tasks: 2, max_entries: 1)
+  (server, caller, last) = (kernel.spawn(), kernel.spawn(), Int.max_value())
+  entry = kernel.add_entry(server)
+  kernel.sleep(server, last)
+  kernel.call(caller, entry, "1", until: last)
+  expect not kernel.interrupt(caller)
+  expect kernel.interrupt(server)
+  expect events(edit kernel) == [(server, :woke)] and kernel.next_deadline() == last
+  kernel.advance(last - 1)
+  expect events(edit kernel) == []
+  kernel.advance(last)
+  expect events(edit kernel) == [(caller, :timed_out("1"))] and kernel.next_deadline() is none
+}

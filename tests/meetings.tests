@@ -47,6 +47,18 @@ test "nobody is accepted at a closed entry, even if it was open in the select be
   expect kernel.waiting_at(buy) == 2
 }
 
+test "an entry that's in several arms is open if any of them is" {
+  var kernel = Kernel<Text>(max_tasks: 2, max_entries: 1)
+  (server, caller) = (kernel.spawn(), kernel.spawn())
+  entry = kernel.add_entry(server)
+  kernel.select(server, [entry.when(false), entry.open(), entry.when(false)])
+  kernel.call(caller, entry, "1")
+  expect events(edit kernel) == [(server, :met(entry, caller))]
+  expect kernel.call(caller, entry, "2") fails :not_running
+  kernel.reply(server)
+  expect events(edit kernel) == [(caller, :served("1"))] and kernel.waiting_at(entry) == 0
+}
+
 test "meetings nest, and the innermost ends first" {
   var kernel = Kernel<Text>(4, 2)
   Shop { clerk, buy, sell, ann, bob, .. } = open_shop(edit kernel)

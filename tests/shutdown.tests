@@ -87,3 +87,19 @@ test "a forwarded caller at a closed entry holds off a shutdown" {
   kernel.finish(parent)
   expect events(edit kernel) == [] and kernel.waiting_at(closed) == 1
 }
+
+test "successors use up the records, which all come back when the last one finishes" {
+  var kernel = Kernel<Text>(max_tasks: 3, max_entries: 0)
+  var worker = kernel.spawn()
+  for _ in 0..2 {
+    successor = kernel.spawn(worker)
+    kernel.finish(worker)
+    worker = successor
+  }
+
+  expect kernel.spawn(worker) fails :too_many_tasks
+  kernel.finish(worker)
+  for _ in 0..3 { expect kernel.spawn() succeeds }
+  expect kernel.spawn() fails :too_many_tasks
+  expect events(edit kernel) == []
+}
