@@ -3,6 +3,7 @@
 import random { Rng }
 import ../script { Accept, Amount, Call, Condition, Otherwise, Script, Step, run }
 import ./interpreter { interpret }
+import ./scripting { serve }
 
 const tasks = 5
 const entries: List<Text> = ["a", "b"]
@@ -48,9 +49,7 @@ fn Author.script(edit self, task: Int) -> Script {
     cleanup: @steps(Place { task, depth: 1, is_cleanup: true }),
   }
 
-  if task > 0 and @rng.chance(0.7) {
-    script.steps.push(:repeat_while(:always, [:select(@accepts(place), :offer_to_end)]))
-  }
+  if task > 0 and @rng.chance(0.7) { script.steps.push(serve(@accepts(place))) }
 
   for child in 1..tasks {
     if @parents[child] == task { script.children.push(@script(child)) }

@@ -1,16 +1,6 @@
-import ../script { Accept, Call, Report, Script, Step, run }
-
-fn call(to: Str, value: Int, take otherwise: List<Step> = []) -> Step {
-  :call(Call { to, send: :number(value), otherwise })
-}
-
-fn serve(take accepts: List<Accept>) -> Step {
-  :repeat_while(:always, [:select(accepts, :offer_to_end)])
-}
-
-fn lines(report: Report) -> List<Text> {
-  report.history.map(((at, what)) => "{at} {what}") + ["{report.ending}"]
-}
+// Scripts that cancel tasks, and what those do in their cleanup.
+import ../script { Accept, Call, Script, Step, run }
+import ./scripting { accept, call, lines, serve }
 
 test "a cancelled script gives back its lock" {
   take_it = Accept {
@@ -32,7 +22,8 @@ test "a cancelled script gives back its lock" {
     cleanup: [call("lock.give", 4)],
   }
 
-  b = Script { name: "b", steps: [call("lock.take", 2, [:sleep(50)])] }
+  with_fallback = Call { to: "lock.take", send: :number(2), otherwise: [:sleep(50)] }
+  b = Script { name: "b", steps: [:call(with_fallback)] }
   c = Script { name: "c", steps: [call("lock.take", 3)], cleanup: [call("lock.give", 5)] }
   children: List<Script> = [lock, Script { name: "team", children: [a, b] }, c]
   expect lines(run(Script { name: "main", steps: [:sleep(3), :cancel("team")], children })) == [
@@ -70,7 +61,7 @@ test "a task that cancels itself runs on until it waits, and cleans up with its 
     cleanup: [:cancel("w"), :sleep(1), :call(Call { to: "log.note", send: :variable("x") })],
   }
 
-  steps: List<Step> = [:select([Accept { entry: "note" }], :wait)]
+  steps: List<Step> = [accept("note")]
   expect lines(run(Script { name: "log", entries: ["note"], steps, children: [worker] })) == [
     "0 w cancels w",
     "0 w is cancelled",

@@ -2,6 +2,7 @@
 // model, this knows nothing of how the kernel decides.
 import random { Rng }
 import ../script { Accept, Call, Happening, Otherwise, Script, Step, run }
+import ./scripting { serve }
 
 // Task t0 is the root, and each other task's parent is given here.
 const parents: [Int?; 6] = [none, 0, 0, 0, 1, 1]
@@ -11,9 +12,7 @@ const entries: List<Text> = ["a", "b", "c"]
 
 fn random_script(edit rng: Rng, task: Int) -> Script {
   var script = Script { name: "t{task}", entries, steps: random_steps(edit rng, 0) }
-  if task > 0 and rng.chance(0.7) {
-    script.steps.push(:repeat_while(:always, [:select(random_accepts(edit rng, 0), :offer_to_end)]))
-  }
+  if task > 0 and rng.chance(0.7) { script.steps.push(serve(random_accepts(edit rng, 0))) }
 
   for child, parent in parents {
     if parent == task { script.children.push(random_script(edit rng, child)) }

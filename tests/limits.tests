@@ -1,13 +1,9 @@
 // What counts toward a run's max_steps.
 import ../script { Accept, Call, Script, Step, run }
-
-fn lines(root: Script, max_steps: Size) -> List<Text> {
-  report = run(root, max_steps)
-  report.history.map(((at, what)) => "{at} {what}") + ["{report.ending}"]
-}
+import ./scripting { lines, serve }
 
 fn alone(take steps: List<Step>, max_steps: Size) -> List<Text> {
-  lines(Script { name: "m", steps }, max_steps)
+  lines(run(Script { name: "m", steps }, max_steps))
 }
 
 const ended = "every task has ended"
@@ -28,23 +24,18 @@ test alone {
 
 test "the first example in README.md takes seven steps" {
   double = Accept { entry: "double", body: [:answer(:sum(:value, :value))] }
-  server = Script {
-    name: "server",
-    entries: ["double"],
-    steps: [:repeat_while(:always, [:select([double], :offer_to_end)])],
-  }
-
+  server = Script { name: "server", entries: ["double"], steps: [serve([double])] }
   call = Call { to: "server.double", send: :number(21), timeout: 5 }
   root = Script { name: "main", steps: [:call(call)], children: [server] }
   served: List<Text> = ["0 server.double accepts main with 21", "0 main is served with 42"]
-  expect lines(root, 6) == served + [stopped]
-  expect lines(root, 7)
+  expect lines(run(root, max_steps: 6)) == served + [stopped]
+  expect lines(run(root, max_steps: 7))
     == served + ["0 main finishes", "0 main's servers end together: server", ended]
 }
 
 test "a step that's answered by a cancel counts, and so does cleanup" {
   root = Script { name: "m", steps: [:cancel("m"), :sleep(9), :sleep(9)], cleanup: [:sleep(1)] }
   told: List<Text> = ["0 m cancels m", "0 m is cancelled"]
-  expect lines(root, 2) == told + [stopped]
-  expect lines(root, 3) == told + ["1 m finishes", ended]
+  expect lines(run(root, max_steps: 2)) == told + [stopped]
+  expect lines(run(root, max_steps: 3)) == told + ["1 m finishes", ended]
 }

@@ -1,42 +1,37 @@
 // Scripts that are nested too deeply to be read by recursion.
 import ../script { Accept, Amount, Call, Condition, Script, Step, run }
+import ./scripting { call, serve, x_after }
+
+const depth = 300_000
+
+// A line of servers from t1 down, each the child of the one before. Each serves its entry "in".
+fn line_of_servers(body_of: fn(Int) -> List<Step>) -> List<Script> {
+  var children = List<Script>()
+  for number in reverse 1..=depth {
+    steps: List<Step> = [serve([Accept { entry: "in", body: body_of(number) }])]
+    children = [Script { name: "t{number}", entries: ["in"], steps, children }]
+  }
+
+  children
+}
 
 test "a call is forwarded down a long line of descendants, who then all end" {
   set_time_limit(120s)
-  depth = 300_000
-  var line = stage(depth, Accept { entry: "in", body: [:answer(:number(7))] })
-  for number in reverse 1..depth {
-    var above = stage(number, Accept { entry: "in", body: [:forward("t{number + 1}.in")] })
-    above.children.push(line)
-    line = above
-  }
+  children = line_of_servers(number => {
+    if number == depth { [:answer(:number(7))] } else { [:forward("t{number + 1}.in")] }
+  })
 
-  report = run(Script { name: "main", steps: [:call(Call { to: "t1.in" })], children: [line] })
+  report = run(Script { name: "main", steps: [call("t1.in")], children })
   expect report.history.has((0, :served("main", 7))) and report.ending == :all_ended
 }
 
 test "a long line of descendants is cancelled from the first to the last" {
   set_time_limit(120s)
-  depth = 300_000
-  var line = stage(depth, Accept { entry: "in" })
-  for number in reverse 1..depth {
-    var above = stage(number, Accept { entry: "in" })
-    above.children.push(line)
-    line = above
-  }
-
-  report = run(Script { name: "main", steps: [:sleep(1), :cancel("t1")], children: [line] })
+  children = line_of_servers(_ => [])
+  report = run(Script { name: "main", steps: [:sleep(1), :cancel("t1")], children })
   expect report.ending == :all_ended
   for number in 1..=depth {
     expect report.history[number] == (1, :cancelled("t{number}"))
-  }
-}
-
-fn stage(number: Int, take accept: Accept) -> Script {
-  Script {
-    name: "t{number}",
-    entries: ["in"],
-    steps: [:repeat_while(:always, [:select([accept], :offer_to_end)])],
   }
 }
 
@@ -47,10 +42,10 @@ test "steps can nest to any depth" {
   set_time_limit(120s)
   nest = each(StepNest.all)
   var step: Step = :set("x", :number(7))
-  for _ in 0..300_000 {
+  for _ in 0..depth {
     step = match nest {
       :call => :call(Call { to: "box.closed", timeout: 0, otherwise: [step] })
-      :accept => :select([Accept { entry: "in", body: [step] }], :wait)
+      :accept => :select([Accept { entry: "a", body: [step] }], :wait)
       :timeout => :select([], :timeout(0, [step]))
       :then => :branch(:always, [step], [])
       :otherwise => :branch(:unless(:always), [], [step])
@@ -59,7 +54,7 @@ test "steps can nest to any depth" {
     }
   }
 
-  expect x_after(step, guests: if nest == :accept { 300_000 } else { 0 }) == 7
+  expect x_after([step], guests: if nest == :accept { depth } else { 0 }) == 7
 }
 
 test "amounts can nest to any depth" {
@@ -75,7 +70,7 @@ test "amounts can nest to any depth" {
     }
   }
 
-  expect x_after(:set("x", amount)) == 7
+  expect x_after([:set("x", amount)]) == 7
 }
 
 type ConditionNest = unless | both_left | both_right | either_left | either_right
@@ -94,26 +89,5 @@ test "conditions can nest to any depth" {
     }
   }
 
-  expect x_after(:branch(condition, [:set("x", :number(7))], [])) == 7
-}
-
-// What main's x is after a step. Each guest calls main once.
-fn x_after(take step: Step, guests: Int = 0) -> Int? {
-  show: Step = :call(Call { to: "box.show", send: :variable("x") })
-  var main = Script { name: "main", entries: ["in"], variables: [("x", 0)], steps: [step, show] }
-  main.children.push(Script {
-    name: "box",
-    entries: ["show", "closed"],
-    steps: [:select([Accept { entry: "show" }], :wait)],
-  })
-
-  for number in 0..guests {
-    main.children.push(Script { name: "guest{number}", steps: [:call(Call { to: "main.in" })] })
-  }
-
-  for (_, what) in run(main).history {
-    if what is :served("main", x) { return x }
-  }
-
-  none
+  expect x_after([:branch(condition, [:set("x", :number(7))], [])]) == 7
 }

@@ -1,27 +1,10 @@
 import ../script { Accept, Amount, Call, Condition, Report, Script, Step, run }
-
-fn task(name: Str, take steps: List<Step>) -> Script {
-  Script { name, entries: ["a", "b"], variables: [("x", 0)], steps }
-}
-
-fn family(take children: List<Script>) -> Script {
-  Script { name: "main", entries: ["a"], children }
-}
-
-fn accept(entry: Str, take body: List<Step> = []) -> Step {
-  :select([Accept { entry, body }], :wait)
-}
-
-fn serve(take accepts: List<Accept>) -> Step {
-  :repeat_while(:always, [:select(accepts, :offer_to_end)])
-}
-
-fn call(to: Str, value: Int = 0) -> Step { :call(Call { to, send: :number(value), into: "x" }) }
+import ./scripting { accept, call, family, lines, serve, task, x_after }
 
 fn x_plus(n: Int) -> Amount { :sum(:variable("x"), :number(n)) }
 
-// The history, without the tasks that finish by themselves.
-fn lines(report: Report) -> List<Text> {
+// The history, without the run's ending or the tasks that finish by themselves.
+fn lines_but_endings(report: Report) -> List<Text> {
   report.history.filter(pair => pair.1 is not :finished(_)).map(((at, what)) => "{at} {what}")
 }
 
@@ -40,7 +23,7 @@ test "a condition holds a caller back until another call makes it true" {
   ]))
 
   expect report.ending == :all_ended
-  expect lines(report) == [
+  expect lines_but_endings(report) == [
     "3 box.b accepts bob with 7",
     "3 bob is served with 7",
     "3 box.a accepts ann with 0",
@@ -55,7 +38,7 @@ test "a call that isn't served runs its other steps, and a deadline wins a tie" 
     task("ann", [:call(Call { to: "box.a", timeout: 2, otherwise: [call("box.b")] })]),
   ]))
 
-  expect lines(report) == [
+  expect lines_but_endings(report) == [
     "2 ann times out at box.a",
     "3 box stops waiting for a caller",
     "7 ann is turned away from box.b",
@@ -73,7 +56,7 @@ test "a forward leaves the accept, unless its target has ended" {
     task("ann", [:call(Call { to: "box.a", timeout: 1, otherwise: [call("gone.a")] })]),
   ]))
 
-  expect lines(report) == [
+  expect lines_but_endings(report) == [
     "0 box.a accepts ann with 0",
     "0 ann can't be forwarded to gone.a, which has ended",
     "0 ann is forwarded to box.b",
@@ -92,7 +75,7 @@ test "a forward from an inner accept leaves only that one" {
   ]))
 
   expect report.ending == :all_ended
-  expect lines(report) == [
+  expect lines_but_endings(report) == [
     "0 box.a accepts ann with 1",
     "0 box.b accepts bob with 2",
     "0 bob is forwarded to back.a",
@@ -111,40 +94,55 @@ test "of several accepts for one entry, the first that's open gets the call" {
 
   box = task("box", [:select(accepts, :wait)])
   ann = task("ann", [call("box.a")])
-  expect lines(run(family(each([box, ann], [ann, box]))))
+  expect lines_but_endings(run(family(each([box, ann], [ann, box]))))
     == ["0 box.a accepts ann with 0", "0 ann is served with 2"]
 }
 
 test "each parent's servers are reported as one group" {
   inner = Script { ..task("inner", [serve([])]), children: [task("leaf", [serve([])])] }
-  expect lines(run(family([inner, task("other", [serve([])])])))
+  expect lines_but_endings(run(family([inner, task("other", [serve([])])])))
     == ["0 main's servers end together: inner, other", "0 inner's servers end together: leaf"]
 }
 
-// What x is after some steps, which may call a server that adds 100.
-fn x_after(take steps: List<Step>) -> Int? {
-  closed = Accept { entry: "a", when: :unless(:always) }
-  adder = Accept { entry: "a", body: [:answer(:sum(:value, :number(100)))] }
-  steps.push(:call(Call { to: "box.b", send: :variable("x") }))
-  report =
-    run(family([task("box", [serve([closed, adder, Accept { entry: "b" }])]), task("ann", steps)]))
-  for (_, what) in reverse report.history {
-    if what is :served(_, value) { return value }
+test "a root's offer to end is never taken" {
+  a = Script { name: "a", steps: [call("main.in", 1)] }
+  steps: List<Step> = [serve([Accept { entry: "in" }])]
+  expect lines(run(Script { name: "main", entries: ["in"], steps, children: [a] })) == [
+    "0 main.in accepts a with 1",
+    "0 a is served with 1",
+    "0 a finishes",
+    "these tasks would wait forever: main",
+  ]
+}
+
+test "servers under a task with no steps end at once, though an outsider would call later" {
+  kitchen = Script {
+    name: "kitchen",
+    entries: ["bake"],
+    steps: [serve([Accept { entry: "bake" }])],
   }
 
-  none
+  children: List<Script> = [Script { name: "services", children: [kitchen] }]
+  expect lines(run(Script { name: "main", steps: [:sleep(1), call("kitchen.bake")], children }))
+    == [
+      "0 services finishes",
+      "0 services's servers end together: kitchen",
+      "1 main is turned away from kitchen.bake",
+      "1 main finishes",
+      "every task has ended",
+    ]
 }
 
 const no: Condition = :equal(:number(1), :number(2))
 
 test x_after {
-  [call("box.a", 5)]                                 => 105
-  [:repeat(3, [:repeat(4, [:set("x", x_plus(1))])])] => 12
-  [:repeat(0, [:set("x", x_plus(1))])]               => 0
+  [:call(Call { to: "box.a", send: :number(5), into: "x" })]                 => 105
+  [:repeat(3, [:repeat(4, [:set("x", x_plus(1))])])]                         => 12
+  [:repeat(0, [:set("x", x_plus(1))])]                                       => 0
   [:repeat_while(:less(:variable("x"), :number(6)), [:set("x", x_plus(2))])] => 6
   [:branch(:either(no, :always), [:set("x", x_plus(1))], [:set("x", x_plus(2))])] => 1
   [:branch(:both(:always, no), [:set("x", x_plus(1))], [:set("x", x_plus(2))])] => 2
-  [:set("x", :difference(:number(2), :number(5)))]   => -3
+  [:set("x", :difference(:number(2), :number(5)))]                           => -3
 }
 
 test "an overflow in a condition only counts if that part is needed" {
