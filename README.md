@@ -84,7 +84,7 @@ fn main() {
 | `call(caller, entry, value, until)` | Waits to be `served`, `timed_out`, `turned_away` or `cancelled`. Each gives the value back. |
 | `select(server, [entry.when(condition), …], otherwise)` | Accepts one call. With no caller it can `:wait`, wait `:until` a time, or `:offer_to_end`. |
 | `value(server)`, `caller(server)` | Give the value, in place, and the caller of the innermost meeting. |
-| `reply(server)`, `forward(server, entry)` | End that meeting, and complete the call or requeue it. |
+| `reply(server)`, `forward(server, entry)` | End that meeting, and complete the call or forward it. |
 | `sleep(task, until)`, `finish(task)` | Pause or end a task. |
 | `interrupt(server)` | Ends a select early, so that its conditions can be worked out again. It ends a sleep too. |
 | `cancel(task)` | Marks a task and all its descendants, so that each gets one `cancelled` event. |

@@ -94,7 +94,7 @@ pub type Kernel<Value: Owned> {
     if (old self).is_sound() { @reports_meetings(old self) }
   }
   claim every pub method except [value, retire_entry] {
-    if (old self).is_sound() { @turns_away_only_at_end(old self, none) }
+    if (old self).is_sound() { @keeps_entries(old self, none) }
   }
   claim every pub method except [value] {
     if (old self).is_sound() { @revives_no_entry(old self) }

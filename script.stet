@@ -25,7 +25,7 @@ pub type Step =
   | select(List<Accept>, Otherwise)
   // Inside an accept, this replaces the caller's value.
   | answer(Amount)
-  // Inside an accept, this requeues the caller at "task.entry" and leaves the accept. If that task
+  // Inside an accept, this forwards the caller to "task.entry" and leaves the accept. If that task
   // has ended, the accept goes on with its next step.
   | forward(to: Text)
   | sleep(ticks: Size)

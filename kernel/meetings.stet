@@ -81,11 +81,11 @@ pub fn Kernel.call(edit self, caller: Task, entry: Entry, take value: Value, unt
     )
   }
 
-  if @tasks[slot].must_be_told() {
+  if @tasks[slot].check_due_to_be_told() {
     @tell_instead(slot, :call_cancelled)
   } else if not @is_callable(entry) {
     @wake(slot, :turned_away)
-  } else if @is_accepting(entry.slot) {
+  } else if @check_open(entry.slot) {
     prove @is_open(entry.slot)
     @meet(slot, entry.slot)
   } else {
@@ -157,10 +157,10 @@ pub fn Kernel.select(edit self, server: Task, arms: [Arm], otherwise: Otherwise 
 
   spec was_sound = @is_sound()
   slot = @running_slot(server)
-  if not arms.all(arm => @belongs_to(arm.entry, slot)) { fail :not_own_entry }
+  if not arms.all(arm => @check_own_entry(server, arm.entry)) { fail :not_own_entry }
   if otherwise is :wait and not arms.any(arm => arm.is_open) { fail :no_open_entry }
 
-  if @tasks[slot].must_be_told() {
+  if @tasks[slot].check_due_to_be_told() {
     @tell_instead(slot, :cancelled)
     return
   }
@@ -271,7 +271,7 @@ pub fn Kernel.reply(edit self, server: Task) fails Refusal {
   @wake(caller, :served)
 }
 
-// Ends the server's innermost meeting, and requeues the caller at the back of any entry, of this
+// Ends the server's innermost meeting, and forwards the caller to the back of any entry, of this
 // server or another. The server goes on running. The call has been accepted once, so it has no
 // deadline any more.
 pub fn Kernel.forward(edit self, server: Task, entry: Entry) fails Refusal {
@@ -281,7 +281,7 @@ pub fn Kernel.forward(edit self, server: Task, entry: Entry) fails Refusal {
     == ((old self).is_in_meeting(server) and (old self).entry(entry.slot).serial == entry.serial)
   claim if succeeds and (old self).is_sound() {
     (old self).task(server.slot).guest is some(caller)
-      and @task(caller).stage() is :requeued | :accepted
+      and @task(caller).stage() is :forwarded | :accepted
       and @task(caller).called == entry.slot
       and (@task(caller).stage() is :accepted) == (old self).is_open(entry.slot)
       and @keeps_meetings(old self, caller)
@@ -310,7 +310,7 @@ pub fn Kernel.forward(edit self, server: Task, entry: Entry) fails Refusal {
     })
   }
 
-  if @is_accepting(entry.slot) {
+  if @check_open(entry.slot) {
     prove @is_open(entry.slot)
     @meet(caller, entry.slot)
   } else {
@@ -332,8 +332,10 @@ pub fn Kernel.is_callable(self, entry: Entry) -> Bool {
 
 fn TaskRecord.is_selecting(self) -> Bool { @state is :selecting | :offering }
 
-fn Kernel.belongs_to(self, entry: Entry, server: Slot) -> Bool {
-  @is_callable(entry) and @entries[entry.slot].server == server
+fn Kernel.check_own_entry(self, server: Task, entry: Entry) -> Bool {
+  claim result == @is_own_entry(server, entry)
+
+  @is_callable(entry) and @entries[entry.slot].server == server.slot
 }
 
 fn Kernel.guest_of(self, server: Task) -> Slot {
@@ -424,7 +426,7 @@ fn Kernel.begin_wait(edit self, server: Slot, arms: [Arm], otherwise: Otherwise)
 
   claim if may_wait {
     @keeps_calls_whole(old self)
-      and @turns_away_only_at_end(old self, none)
+      and @keeps_entries(old self, none)
       and @keeps_meetings(old self, none)
       and @keeps_events(old self, none)
   }
@@ -545,7 +547,9 @@ fn Kernel.offer_to_end(edit self, server: Slot) {
 
 // Whether the entry's server is waiting with it open. If so, nobody is queued there, so a newcomer
 // who is accepted at once jumps no queue.
-fn Kernel.is_accepting(self, entry: Slot) -> Bool {
+fn Kernel.check_open(self, entry: Slot) -> Bool {
+  claim if @entry(entry).is_in_use() { result == @is_open(entry) }
+
   server = @tasks[@entries[entry].server]
   server.is_selecting() and server.ticket == @entries[entry].opened_by
 }
@@ -583,7 +587,7 @@ fn Kernel.enqueue(edit self, caller: Slot, entry: Slot) {
   }
 }
 
-// Takes a caller out of its queue. Like `part_with`, this leaves it marked as running until the
+// Takes a caller out of its queue. Like `part_with`, this leaves it in the running state until the
 // same request puts it somewhere else, so that the queues and the states agree at every step.
 fn Kernel.dequeue(edit self, caller: Slot) {
   // Only its own server takes a forwarded caller out.

@@ -1,5 +1,8 @@
 // The spec's rules, each as a test of one request: it compares the kernel with what it was before.
 // The claims under Kernel apply them to every request.
+//
+// Where the code has to test a term such as `is_open`, it has a twin such as `check_open`, which
+// claims to agree with it. They're written separately, so that one slip can't change both.
 
 part of rendezvous
 
@@ -16,11 +19,11 @@ spec fn Kernel.is_own_entry(self, server: Task, entry: Entry) -> Bool {
 }
 
 // How far a task's call has got.
-spec type Stage = no_call | waiting | accepted | requeued | served | withdrawn
+spec type Stage = no_call | waiting | accepted | forwarded | served | withdrawn
 
 spec fn TaskRecord.stage(self) -> Stage {
   match @state {
-    :queued => if @was_forwarded { :requeued } else { :waiting }
+    :queued => if @was_forwarded { :forwarded } else { :waiting }
     :being_served => :accepted
     :ready(:served) => :served
     :ready(:timed_out | :turned_away | :call_cancelled) => :withdrawn
@@ -33,8 +36,8 @@ spec fn may_follow(earlier: Stage, later: Stage) -> Bool {
   later == earlier or match earlier {
     :no_call => later is :waiting | :accepted | :withdrawn
     :waiting => later is :accepted | :withdrawn
-    :accepted => later is :requeued | :served
-    :requeued => later is :accepted
+    :accepted => later is :forwarded | :served
+    :forwarded => later is :accepted
     :served | :withdrawn => later is :no_call
   }
 }
@@ -63,7 +66,7 @@ spec fn TaskRecord.has_ended(self) -> Bool { @state is :finished or not @is_in_f
 
 // An entry lasts until it's retired, or its server ends or is told that it's cancelled. Only then
 // are its callers turned away.
-spec fn Kernel.turns_away_only_at_end(self, before: Kernel<Value>, retired: Slot?) -> Bool {
+spec fn Kernel.keeps_entries(self, before: Kernel<Value>, retired: Slot?) -> Bool {
   (every slot: Slot {
     was = before.entry(slot)
     if was.is_in_use() and @task(was.server).may_have_entries() and slot != retired {
@@ -167,7 +170,7 @@ spec fn Kernel.is_news(self, event: Event<Value>) -> Bool {
 
 // A call that has been accepted can still be served, since its server hasn't ended.
 pub proof fn accepted_calls_have_servers<Value: Owned>(kernel: Kernel<Value>, caller: Slot) {
-  require kernel.is_sound(), kernel.task(caller).stage() is :accepted | :requeued
+  require kernel.is_sound(), kernel.task(caller).stage() is :accepted | :forwarded
   claim kernel.task(kernel.server_of(caller)).state is not :vacant | :finished | :ready(:shut_down)
 }
 
@@ -292,13 +295,13 @@ pub proof fn parents_are_older<Value: Owned>(kernel: Kernel<Value>, child: Slot,
 
 spec fn Kernel.has_touched_call(self, server: Slot) -> Bool {
   any caller: Slot {
-    @task(caller).stage() is :accepted | :requeued and @server_of(caller) == server
+    @task(caller).stage() is :accepted | :forwarded and @server_of(caller) == server
   }
 }
 
-spec fn Kernel.has_requeued_call(self, entry: Slot) -> Bool {
+spec fn Kernel.has_forwarded_caller(self, entry: Slot) -> Bool {
   any caller: Slot {
-    @task(caller).stage() is :requeued and @task(caller).called == entry
+    @task(caller).stage() is :forwarded and @task(caller).called == entry
   }
 }
 
@@ -334,7 +337,7 @@ pub proof fn no_shutdown_is_missed<Value: Owned>(
   }
 
   empty_or_has_key(kernel.task(top).busy_children)
-  debts_are_calls(kernel, top)
+  replies_are_owed_to_touched_calls(kernel, top)
 }
 
 // A task is marked just when it or an ancestor is cancelled, and only once. It's told just when
@@ -366,7 +369,7 @@ pub proof fn no_marked_task_is_left_waiting<Value: Owned>(kernel: Kernel<Value>,
   require kernel.task(slot).state is :selecting | :offering or kernel.task(slot).stage() is :waiting
   claim kernel.has_touched_call(slot)
 
-  debts_are_calls(kernel, slot)
+  replies_are_owed_to_touched_calls(kernel, slot)
 }
 
 // A task that's being told has no entries, so nobody's call is left with it.
@@ -377,7 +380,7 @@ pub proof fn told_tasks_strand_nobody<Value: Owned>(kernel: Kernel<Value>, slot:
   }
 
   claim every caller: Slot {
-    if kernel.task(caller).stage() is :waiting | :accepted | :requeued {
+    if kernel.task(caller).stage() is :waiting | :accepted | :forwarded {
       kernel.server_of(caller) != slot
     }
   }

@@ -20,7 +20,7 @@ spec fn Kernel.is_consistent(self) -> Bool {
     and @entries_agree()
     and @timers_agree()
     and @meetings_agree()
-    and @debts_agree()
+    and @forwarded_counts_agree()
     and @families_agree()
     and @cancellations_agree()
 }
@@ -33,7 +33,7 @@ proof fn sound_by_parts<Value: Owned>(kernel: Kernel<Value>) {
   require kernel.entries_agree()
   require kernel.timers_agree()
   require kernel.meetings_agree()
-  require kernel.debts_agree()
+  require kernel.forwarded_counts_agree()
   require kernel.families_agree()
   require kernel.cancellations_agree()
   require kernel.has_no_orphans()
@@ -50,7 +50,7 @@ proof fn consistent_by_parts<Value: Owned>(kernel: Kernel<Value>) {
   require kernel.entries_agree()
   require kernel.timers_agree()
   require kernel.meetings_agree()
-  require kernel.debts_agree()
+  require kernel.forwarded_counts_agree()
   require kernel.families_agree()
   require kernel.cancellations_agree()
   claim kernel.is_consistent()
@@ -216,7 +216,7 @@ spec fn Kernel.meetings_agree(self) -> Bool {
 }
 
 // Each server's and each entry's count of forwarded callers is right.
-spec fn Kernel.debts_agree(self) -> Bool {
+spec fn Kernel.forwarded_counts_agree(self) -> Bool {
   opaque
   (every server: Slot {
     @task(server).forwarded_callers == @task(server).forwarded.size()
@@ -236,7 +236,7 @@ spec fn Kernel.debts_agree(self) -> Bool {
     }
 }
 
-proof fn debts_are_calls<Value: Owned>(kernel: Kernel<Value>, server: Slot) {
+proof fn replies_are_owed_to_touched_calls<Value: Owned>(kernel: Kernel<Value>, server: Slot) {
   require kernel.is_sound()
   claim kernel.task(server).owes_reply() == kernel.has_touched_call(server)
 
@@ -244,7 +244,7 @@ proof fn debts_are_calls<Value: Owned>(kernel: Kernel<Value>, server: Slot) {
   empty_or_has_key(task.forwarded)
   prove every caller: Slot {
     is_touched =
-      kernel.task(caller).stage() is :accepted | :requeued and kernel.server_of(caller) == server
+      kernel.task(caller).stage() is :accepted | :forwarded and kernel.server_of(caller) == server
     is_touched == (task.forwarded.has(caller) or kernel.is_serving(server, caller))
   }
 
@@ -253,9 +253,9 @@ proof fn debts_are_calls<Value: Owned>(kernel: Kernel<Value>, server: Slot) {
   }
 }
 
-proof fn entry_debts_are_calls<Value: Owned>(kernel: Kernel<Value>, entry: Slot) {
-  require kernel.debts_agree()
-  claim (kernel.entry(entry).forwarded_callers > 0) == kernel.has_requeued_call(entry)
+proof fn entry_counts_its_forwarded_callers<Value: Owned>(kernel: Kernel<Value>, entry: Slot) {
+  require kernel.forwarded_counts_agree()
+  claim (kernel.entry(entry).forwarded_callers > 0) == kernel.has_forwarded_caller(entry)
 }
 
 proof fn empty_or_has_key(slots: SpecSet<Slot>) {
@@ -325,7 +325,7 @@ spec fn Kernel.parents_have_records(self) -> Bool {
   }
 }
 
-// Just the tasks that have fallen quiet are marked so, and any that had finished has been
+// Just the tasks that have fallen quiet have `is_quiet` set, and any that had finished has been
 // dissolved.
 spec fn Kernel.is_settled(self, but: Slot?) -> Bool {
   every slot: Slot {

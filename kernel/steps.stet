@@ -8,7 +8,8 @@ spec fn Kernel.with_state(self, slot: Slot, state: State) -> Kernel<Value> {
   Kernel { ..self, tasks: @tasks.with_item_at(slot, TaskRecord { ..@tasks[slot], state }) }
 }
 
-// Whether all that's wrong is that this task, if any, may have fallen quiet without being marked.
+// Whether all that's wrong is that this task, if any, may have fallen quiet without its record
+// saying so.
 spec fn Kernel.is_unsettled_at(self, slot: Slot?) -> Bool {
   @has_no_orphans()
     and @deadlines_are_ahead()
@@ -77,8 +78,8 @@ spec fn Kernel.differs_in_timeouts(self, before: Kernel<Value>) -> Bool {
     }
 }
 
-// Whether nothing has changed but the marks and counts of quiet tasks.
-spec fn Kernel.differs_in_marks(self, before: Kernel<Value>) -> Bool {
+// Whether nothing has changed but which tasks are quiet, and the counts of them.
+spec fn Kernel.differs_in_quietness(self, before: Kernel<Value>) -> Bool {
   identical(self, Kernel { ..before, tasks: @tasks })
     and @tasks.size == before.tasks.size
     and every slot: Slot {
@@ -339,7 +340,7 @@ proof fn closing_is_an_ending<Value: Owned>(
   server: Slot,
 ) {
   require after.differs_in_closing(before, server), not before.task(server).is_in_family()
-  claim after.differs_in_endings(before) and after.keeps_marks(before)
+  claim after.differs_in_endings(before) and after.keeps_quietness(before)
   claim every slot: Slot {
     after.task(slot).is_in_family() == before.task(slot).is_in_family()
       and after.task(slot).is_spent() == before.task(slot).is_spent()
@@ -388,8 +389,8 @@ proof fn finish_ends_only_the_done<Value: Owned>(
   claim after.ends_only_when_done(before, finisher, none)
 }
 
-// Whether the tasks that are left have the marks and counts that they had.
-spec fn Kernel.keeps_marks(self, before: Kernel<Value>) -> Bool {
+// Whether the tasks that are left are as quiet as they were, with the same counts of children.
+spec fn Kernel.keeps_quietness(self, before: Kernel<Value>) -> Bool {
   every slot: Slot {
     was = before.task(slot)
     task = @task(slot)

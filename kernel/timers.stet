@@ -1,5 +1,5 @@
 // At most one timer for each task, in a heap of fixed size. The heap knows where each task's timer
-// is, so one that's canceled is taken out at once and leaves nothing behind.
+// is, so one that's cancelled is taken out at once and leaves nothing behind.
 
 import ./chains { Slot }
 import ./tables { resident_list }

@@ -253,7 +253,7 @@ fn Pair.cancel(edit self, task: Int) {
   @model.cancel(task)
 }
 
-// Compares one event, if there is one. A server leaves a mark on each value that it meets.
+// Compares one event, if there is one. A server adds one to each value that it meets.
 fn Pair.next(edit self) -> Bool {
   event = @kernel.next()
   (task, outcome) = @model.next() else {
