@@ -7,7 +7,7 @@
 pub module
 
 part kernel/lifetimes, kernel/meetings, kernel/deadlines, kernel/cancellation
-part kernel/rules, kernel/soundness, kernel/changes, kernel/steps, kernel/descent
+part kernel/rules, kernel/soundness, kernel/changes, kernel/steps, kernel/descent, kernel/sweeps
 
 import ./kernel/chains { Chain, Links, Slot, order_is_strict }
 import ./kernel/tables { resident_list }

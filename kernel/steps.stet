@@ -22,14 +22,6 @@ spec fn Kernel.is_unsettled_at(self, slot: Slot?) -> Bool {
     and if slot is some(at) { not @task(at).is_quiet } else { true }
 }
 
-proof fn sweeps_change_nothing<Value: Owned>(before: Kernel<Value>, after: Kernel<Value>) {
-  require after.differs_in_sweeps(before), before.is_sound_but_for_entries()
-  claim after.is_sound_but_for_entries() and after.differs_in_closing(before, :sweep)
-  claim after.has_no_orphans() == before.has_no_orphans()
-
-  consistent_by_parts(after)
-}
-
 // This much holds while a family is cancelled, when those who've been told still have entries.
 spec fn Kernel.is_sound_but_for_entries(self) -> Bool {
   @is_consistent() and @parents_have_records() and @is_settled(none) and @deadlines_are_ahead()
