@@ -641,7 +641,7 @@ fn Kernel.meet(edit self, caller: Slot, entry: Slot) {
   @wake(server, :met)
   prove if may_meet { @is_consistent() and @has_no_orphans() }
   prove if may_meet { @is_settled(server) and @deadlines_are_ahead() }
-  prove if may_meet { @differs_at(old self, caller, host) }
+  prove if may_meet { @differs_at(old self, caller, host) and @sweeps_agree(none) }
   @rouse(server)
 }
 
