@@ -99,7 +99,10 @@ BadScript is Shown {
 // one more. The run stops just before the step or pass that would go over `max_steps`.
 pub fn run(root: Script, max_steps: Size? = none) -> Report fails BadScript {
   program = compile(root)
-  var machine = Machine(program) catch _ { panic("the kernel has room for the whole program") }
-  ending = machine.run(program, max_steps)
+  var machine = Machine(program, max_steps) catch _ {
+    panic("the kernel has room for the whole program")
+  }
+
+  ending = machine.run(program)
   Report { history: take machine.history, ending }
 }

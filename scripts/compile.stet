@@ -25,26 +25,34 @@ type Declared {
 type Label = Int
 
 type Instruction =
-  // Begins each step and each pass through a loop's body. Nothing else counts toward `max_steps`.
-  | tally
+  // Each step's code begins with one of these.
   | set(Text, Formula)
   // A call that isn't served, or a select that times out, goes on to the next instruction.
   | call(Calling)
   | select(List<Alternative>, Patience)
   | answer(Formula)
-  | reply
   | forward(entry: Int, if_forwarded: Label)
   | sleep(Size)
   | cancel(task: Int)
-  | jump(Label)
-  | jump_unless(Formula, Label)
-  | set_counter(counter: Int, times: Size)
+  | branch(Formula, if_false: Label)
+  | repeat(counter: Int, times: Size)
+  | repeat_while(Frozen<WhileLoop>)
+  // These begin a loop's next pass, or else leave it.
   | count_down(counter: Int, if_zero: Label)
+  | test_again(Frozen<WhileLoop>)
+  // These end an accept, a block and a task.
+  | reply
+  | jump(Label)
   | finish
+
+fn Instruction.begins_step(self) -> Bool {
+  self is not :count_down(_, _) | :test_again(_) | :reply | :jump(_) | :finish
+}
 
 type Calling { entry: Int, send: Formula, into: Text?, timeout: Size?, if_served: Label }
 type Alternative { entry: Int, when: Formula, body: Label }
 type Patience = wait | timeout(Size) | offer_to_end
+type WhileLoop { condition: Formula, body: Label, end: Label }
 
 type Compiler {
   program: Program = Program {},
@@ -132,7 +140,6 @@ fn Compiler.add_task(edit self, task: Int, script: Script) fails BadScript {
       :label(label) => @place(label)
       :steps(block, scope) => {
         if block.is_empty() { continue }
-        @program.code.push(:tally)
         to_do.push(:steps(block[1..], scope))
         var pieces = @pieces_of(block[0], scope)
         pieces.reverse()
@@ -164,7 +171,7 @@ fn Compiler.pieces_of(edit self, step: Step, scope: Scope) -> List<Piece> fails 
     :branch(condition, then, otherwise) => {
       (skipped, end) = (@new_label(), @new_label())
       [
-        :instruction(:jump_unless(@formula(:condition(condition), scope), skipped)),
+        :instruction(:branch(@formula(:condition(condition), scope), skipped)),
         :steps(then, scope),
         :instruction(:jump(end)),
         :label(skipped),
@@ -175,10 +182,9 @@ fn Compiler.pieces_of(edit self, step: Step, scope: Scope) -> List<Piece> fails 
     :repeat(times, body) => {
       (counter, top, end) = (@new_counter(), @new_label(), @new_label())
       [
-        :instruction(:set_counter(counter, times)),
+        :instruction(:repeat(counter, times)),
         :label(top),
         :instruction(:count_down(counter, end)),
-        :instruction(:tally),
         :steps(body, scope),
         :instruction(:jump(top)),
         :label(end),
@@ -186,12 +192,13 @@ fn Compiler.pieces_of(edit self, step: Step, scope: Scope) -> List<Piece> fails 
     }
     :repeat_while(condition, body) => {
       (top, end) = (@new_label(), @new_label())
+      test =
+        Frozen.of(WhileLoop { condition: @formula(:condition(condition), scope), body: top, end })
       [
+        :instruction(:repeat_while(test)),
         :label(top),
-        :instruction(:jump_unless(@formula(:condition(condition), scope), end)),
-        :instruction(:tally),
         :steps(body, scope),
-        :instruction(:jump(top)),
+        :instruction(:test_again(test)),
         :label(end),
       ]
     }

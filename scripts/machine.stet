@@ -10,6 +10,8 @@ type Machine {
   entries: List<Entry> = [],
   task_numbers: Map<Task, Int> = Map(),
   counters: List<Size>,
+  // How many more steps and passes may begin, if there's a limit.
+  steps_left: Size?,
   runnable: Deque<Int> = Deque(),
   history: List<(Int, Happening)> = [],
 }
@@ -25,11 +27,13 @@ type Thread {
 }
 
 type Overflow {}
+type OutOfSteps {}
 
-fn Machine.new(program: Program) -> Machine {
+fn Machine.new(program: Program, max_steps: Size?) -> Machine {
   var machine = Machine {
     kernel: Kernel(u32(program.tasks.size), u32(program.entry_names.size)),
     counters: List.filled(program.counters, Size(0)),
+    steps_left: max_steps,
   }
 
   for task, declared in program.tasks {
@@ -44,20 +48,14 @@ fn Machine.new(program: Program) -> Machine {
   machine
 }
 
-fn Machine.run(edit self, program: Program, max_steps: Size?) -> Ending {
-  var steps = 0
+fn Machine.run(edit self, program: Program) -> Ending {
   while @next_to_run(program) is some(task) {
-    while program.code[@threads[task].next] is :tally {
-      if steps == max_steps { return :out_of_steps }
-      steps += 1
-      @threads[task].next += 1
-    }
-
-    is_running = @step(program, task) catch e {
+    is_running = @execute(program, task) catch e {
       name = program.tasks[task].name
       return match e {
         Refusal(refusal) => :refused(name, refusal)
         Overflow(_) => :overflow(name)
+        OutOfSteps(_) => :out_of_steps
       }
     }
 
@@ -83,12 +81,12 @@ fn Machine.next_to_run(edit self, program: Program) -> Int? {
 }
 
 // Runs one instruction, and returns whether the task can run another.
-fn Machine.step(edit self, program: Program, task: Int) -> Bool {
+fn Machine.execute(edit self, program: Program, task: Int) -> Bool {
   handle = @threads[task].handle
   instruction = program.code[@threads[task].next]
   @threads[task].next += 1
+  if instruction.begins_step() { @count_step() }
   match instruction {
-    :tally => panic("tallies are counted before an instruction is run")
     :set(variable, amount) => @threads[task].variables[variable] = @amount(amount, task)
     :call(call) => {
       until: Int? = if call.timeout is some(ticks) { @deadline_in(ticks) } else { none }
@@ -96,19 +94,28 @@ fn Machine.step(edit self, program: Program, task: Int) -> Bool {
     }
     :select(alternatives, patience) => @select(alternatives, patience, task)
     :answer(amount) => @kernel.value(handle) = @amount(amount, task)
-    :reply => @kernel.reply(handle)
     :forward(entry, end) => if @forward(program, entry, task) { @jump(program, end, task) }
     :sleep(ticks) => @kernel.sleep(handle, @deadline_in(ticks))
     :cancel(target) => {
       @kernel.cancel(@threads[target].handle)
       @record(:cancels(program.tasks[task].name, program.tasks[target].name))
     }
-    :jump(label) => @jump(program, label, task)
-    :jump_unless(condition, label) => if not @holds(condition, task) { @jump(program, label, task) }
-    :set_counter(counter, times) => @counters[counter] = times
-    :count_down(counter, end) => {
-      if @counters[counter] == 0 { @jump(program, end, task) } else { @counters[counter] -= 1 }
+    :branch(condition, label) => if not @holds(condition, task) { @jump(program, label, task) }
+    :repeat(counter, times) => @counters[counter] = times
+    :count_down(counter, end) => if @counters[counter] > 0 {
+      @count_step()
+      @counters[counter] -= 1
+    } else {
+      @jump(program, end, task)
     }
+    :repeat_while(test) | :test_again(test) => if @holds(test.condition, task) {
+      @count_step()
+      @jump(program, test.body, task)
+    } else {
+      @jump(program, test.end, task)
+    }
+    :reply => @kernel.reply(handle)
+    :jump(label) => @jump(program, label, task)
     :finish => {
       @kernel.finish(handle)
       @threads[task].has_ended = true
@@ -117,6 +124,13 @@ fn Machine.step(edit self, program: Program, task: Int) -> Bool {
   }
 
   instruction is not :call(_) | :select(_, _) | :sleep(_) | :finish
+}
+
+// Counts a step or a pass toward `max_steps`, before it does anything.
+fn Machine.count_step(edit self) fails OutOfSteps {
+  left = @steps_left else return
+  if left == 0 { fail OutOfSteps {} }
+  @steps_left = left - 1
 }
 
 fn Machine.select(edit self, alternatives: [Alternative], patience: Patience, task: Int) {
@@ -149,7 +163,7 @@ fn Machine.forward(edit self, program: Program, entry: Int, task: Int) -> Bool {
   true
 }
 
-// This follows every step, so the history is complete and in order wherever the run stops.
+// This follows every instruction, so the history is complete and in order wherever the run stops.
 fn Machine.collect_events(edit self, program: Program) {
   while @kernel.next() is some(event) {
     task = @number_of(event.task)
