@@ -1,8 +1,8 @@
 import rendezvous { Kernel }
-import ./shop { Shop, events, open_shop }
+import ./shop { Shop, events, open_shop, shop_kernel }
 
 test "a call is withdrawn from the middle of a queue, and the others keep their order" {
-  var kernel = Kernel<Text>(4, 2)
+  var kernel = shop_kernel()
   Shop { clerk, buy, ann, bob, cat, .. } = open_shop(edit kernel)
   kernel.call(ann, buy, "1")
   kernel.call(bob, buy, "2", until: 5)
@@ -20,7 +20,7 @@ test "a call is withdrawn from the middle of a queue, and the others keep their 
 }
 
 test "a family is told in order, and only then are other callers turned away" {
-  var kernel = Kernel<Text>(7, 1)
+  var kernel = Kernel<Text>(max_tasks: 7, max_entries: 1)
   parent = kernel.spawn()
   server = kernel.spawn(parent)
   worker = kernel.spawn(parent)
@@ -59,7 +59,7 @@ test "a family is told in order, and only then are other callers turned away" {
 }
 
 test "a call that's half served is completed before either side is told" {
-  var kernel = Kernel<Text>(4, 2)
+  var kernel = shop_kernel()
   Shop { clerk, buy, sell, ann, bob, .. } = open_shop(edit kernel)
   kernel.call(ann, buy, "1", until: 5)
   kernel.select(clerk, [buy.open()])
@@ -87,7 +87,7 @@ test "a call that's half served is completed before either side is told" {
 }
 
 test "a task that's told holds off a group shutdown, and isn't part of one" {
-  var kernel = Kernel<Text>(3, 0)
+  var kernel = Kernel<Text>(max_tasks: 3, max_entries: 0)
   parent = kernel.spawn()
   idler = kernel.spawn(parent)
   sleeper = kernel.spawn(parent)
@@ -108,7 +108,7 @@ test "a task that's told holds off a group shutdown, and isn't part of one" {
 }
 
 test "an event that's waiting is delivered, and neither a mark nor a handle outlives its task" {
-  var kernel = Kernel<Text>(2, 1)
+  var kernel = Kernel<Text>(max_tasks: 2, max_entries: 1)
   entry = kernel.add_entry(kernel.spawn())
   caller = kernel.spawn()
   kernel.call(caller, entry, "1", until: 5)
@@ -127,7 +127,7 @@ test "an event that's waiting is delivered, and neither a mark nor a handle outl
 }
 
 test "a refused request tells nothing, and the next tells even though the other side is ready" {
-  var kernel = Kernel<Text>(4, 2)
+  var kernel = shop_kernel()
   Shop { clerk, buy, ann, .. } = open_shop(edit kernel)
   kernel.select(clerk, [buy.open()])
   kernel.cancel(ann)
@@ -142,7 +142,7 @@ test "a refused request tells nothing, and the next tells even though the other 
 }
 
 test "a told task's entries are gone before its event is collected, but new ones stay" {
-  var kernel = Kernel<Text>(4, 3)
+  var kernel = shop_kernel(spare_entries: 1)
   Shop { clerk, buy, ann, bob, .. } = open_shop(edit kernel)
   wrap = kernel.add_entry(bob)
   kernel.sleep(bob, 9)
@@ -159,7 +159,7 @@ test "a told task's entries are gone before its event is collected, but new ones
 }
 
 test "a family that's cancelled again has its newcomers marked, however deep they are" {
-  var kernel = Kernel<Text>(5, 0)
+  var kernel = Kernel<Text>(max_tasks: 5, max_entries: 0)
   p = kernel.spawn()
   a = kernel.spawn(p)
   b = kernel.spawn(a)

@@ -1,8 +1,8 @@
 import rendezvous { Kernel }
-import ./shop { Shop, events, open_shop }
+import ./shop { Shop, events, open_shop, shop_kernel }
 
 test "a call is withdrawn untouched at its deadline, and the others keep their places" {
-  var kernel = Kernel<Text>(4, 2)
+  var kernel = shop_kernel()
   Shop { clerk, buy, ann, bob, cat, .. } = open_shop(edit kernel)
   kernel.call(ann, buy, "a")
   kernel.call(bob, buy, "b", until: 5)
@@ -19,7 +19,7 @@ test "a call is withdrawn untouched at its deadline, and the others keep their p
 }
 
 test "a call that's accepted in time is completed, though the server only hears of it later" {
-  var kernel = Kernel<Text>(4, 2)
+  var kernel = shop_kernel()
   Shop { clerk, buy, ann, .. } = open_shop(edit kernel)
   kernel.call(ann, buy, "a", until: 5)
   kernel.select(clerk, [buy.open()])
@@ -30,7 +30,7 @@ test "a call that's accepted in time is completed, though the server only hears 
 }
 
 test "a call that can't wait is accepted only by a server that's already waiting" {
-  var kernel = Kernel<Text>(4, 2)
+  var kernel = shop_kernel()
   Shop { clerk, buy, ann, .. } = open_shop(edit kernel)
   deadline = each(0, -1, Int.min_value())
   kernel.call(ann, buy, "a", until: deadline)
@@ -41,7 +41,7 @@ test "a call that can't wait is accepted only by a server that's already waiting
 }
 
 test "a select that has given up accepts nobody" {
-  var kernel = Kernel<Text>(4, 2)
+  var kernel = shop_kernel()
   Shop { clerk, buy, ann, .. } = open_shop(edit kernel)
   kernel.select(clerk, [buy.open()], :until(each(0, 3)))
   kernel.advance(3)
@@ -50,7 +50,7 @@ test "a select that has given up accepts nobody" {
 }
 
 test "a select that gets a caller forgets its deadline" {
-  var kernel = Kernel<Text>(4, 2)
+  var kernel = shop_kernel()
   Shop { clerk, buy, ann, .. } = open_shop(edit kernel)
   kernel.select(clerk, [buy.open()], :until(3))
   kernel.call(ann, buy, "a")
@@ -58,7 +58,7 @@ test "a select that gets a caller forgets its deadline" {
 }
 
 test "waits end by deadline, and then in the order that they began" {
-  var kernel = Kernel<Text>(4, 2)
+  var kernel = shop_kernel()
   Shop { buy, ann, bob, cat, .. } = open_shop(edit kernel)
   kernel.sleep(cat, 9)
   kernel.call(ann, buy, "a", until: 9)

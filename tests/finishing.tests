@@ -1,8 +1,7 @@
-import rendezvous { Kernel }
-import ./shop { Shop, events, open_shop }
+import ./shop { Shop, events, open_shop, shop_kernel }
 
 test "callers of a finished server get their values back" {
-  var kernel = Kernel<Text>(4, 2)
+  var kernel = shop_kernel()
   Shop { clerk, buy, sell, ann, bob, cat } = open_shop(edit kernel)
   kernel.call(ann, buy, "a", until: 5)
   kernel.call(bob, sell, "b")
@@ -14,7 +13,7 @@ test "callers of a finished server get their values back" {
 }
 
 test "a server can't finish while it has a call that's half served" {
-  var kernel = Kernel<Text>(4, 2)
+  var kernel = shop_kernel()
   Shop { clerk, buy, sell, ann, .. } = open_shop(edit kernel)
   kernel.call(ann, buy, "a")
   kernel.select(clerk, [buy.open()])
@@ -30,7 +29,7 @@ test "a server can't finish while it has a call that's half served" {
 }
 
 test "a call can't be forwarded to a finished server, so its own server keeps it" {
-  var kernel = Kernel<Text>(4, 3)
+  var kernel = shop_kernel(spare_entries: 1)
   Shop { clerk, buy, ann, bob, .. } = open_shop(edit kernel)
   wrap = kernel.add_entry(bob)
   kernel.finish(bob)
@@ -43,7 +42,7 @@ test "a call can't be forwarded to a finished server, so its own server keeps it
 }
 
 test "records are reused, and an old handle doesn't reach the new owner" {
-  var kernel = Kernel<Text>(4, 2)
+  var kernel = shop_kernel()
   Shop { clerk, buy, ann, bob, .. } = open_shop(edit kernel)
   kernel.finish(clerk)
   baker = kernel.spawn()

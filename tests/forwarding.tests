@@ -1,8 +1,7 @@
-import rendezvous { Kernel }
-import ./shop { Shop, events, open_shop }
+import ./shop { Shop, events, open_shop, shop_kernel }
 
 test "another server can complete a call, and sees the first one's work" {
-  var kernel = Kernel<Text>(4, 3)
+  var kernel = shop_kernel(spare_entries: 1)
   Shop { clerk, buy, ann, bob, .. } = open_shop(edit kernel)
   wrap = kernel.add_entry(bob)
   kernel.select(bob, [wrap.open()])
@@ -21,7 +20,7 @@ test "another server can complete a call, and sees the first one's work" {
 }
 
 test "a forwarded caller goes behind those who are already at the entry" {
-  var kernel = Kernel<Text>(4, 2)
+  var kernel = shop_kernel()
   Shop { clerk, buy, sell, ann, bob, cat } = open_shop(edit kernel)
   target = each(buy, sell)
   kernel.select(clerk, [buy.open()])
@@ -37,7 +36,7 @@ test "a forwarded caller goes behind those who are already at the entry" {
 }
 
 test "a forwarded call doesn't time out" {
-  var kernel = Kernel<Text>(4, 2)
+  var kernel = shop_kernel()
   Shop { clerk, buy, sell, ann, .. } = open_shop(edit kernel)
   kernel.call(ann, buy, "tea", until: 5)
   kernel.select(clerk, [buy.open()])

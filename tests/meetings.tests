@@ -1,8 +1,8 @@
 import rendezvous { Kernel }
-import ./shop { Shop, events, open_shop }
+import ./shop { Shop, events, open_shop, shop_kernel }
 
 test "a caller and a server meet, whichever comes first" {
-  var kernel = Kernel<Text>(4, 2)
+  var kernel = shop_kernel()
   Shop { clerk, buy, ann, .. } = open_shop(edit kernel)
   if each(true, false) {
     kernel.call(ann, buy, "tea")
@@ -21,7 +21,7 @@ test "a caller and a server meet, whichever comes first" {
 }
 
 test "callers are accepted in the order of their arrival, across the open entries" {
-  var kernel = Kernel<Text>(4, 2)
+  var kernel = shop_kernel()
   Shop { clerk, buy, sell, ann, bob, cat } = open_shop(edit kernel)
   arrivals = [(cat, each(buy, sell)), (ann, each(buy, sell)), (bob, each(buy, sell))]
   for (caller, entry) in arrivals { kernel.call(caller, entry, "") }
@@ -34,7 +34,7 @@ test "callers are accepted in the order of their arrival, across the open entrie
 }
 
 test "nobody is accepted at a closed entry, even if it was open in the select before" {
-  var kernel = Kernel<Text>(4, 2)
+  var kernel = shop_kernel()
   Shop { clerk, buy, sell, ann, bob, cat } = open_shop(edit kernel)
   kernel.select(clerk, [buy.open(), sell.open()])
   kernel.call(ann, sell, "")
@@ -60,7 +60,7 @@ test "an entry that's in several arms is open if any of them is" {
 }
 
 test "meetings nest, and the innermost ends first" {
-  var kernel = Kernel<Text>(4, 2)
+  var kernel = shop_kernel()
   Shop { clerk, buy, sell, ann, bob, .. } = open_shop(edit kernel)
   kernel.call(ann, buy, "coin")
   kernel.call(bob, sell, "tea")
@@ -78,7 +78,7 @@ test "meetings nest, and the innermost ends first" {
 }
 
 test "a request that makes no sense is refused" {
-  var kernel = Kernel<Text>(4, 2)
+  var kernel = shop_kernel()
   Shop { clerk, buy, ann, bob, .. } = open_shop(edit kernel)
   expect kernel.spawn() fails :too_many_tasks
   expect kernel.add_entry(clerk) fails :too_many_entries
@@ -92,7 +92,7 @@ test "a request that makes no sense is refused" {
 }
 
 test "an interrupted server accepts nobody on its old conditions" {
-  var kernel = Kernel<Text>(4, 2)
+  var kernel = shop_kernel()
   Shop { clerk, buy, ann, .. } = open_shop(edit kernel)
   kernel.select(clerk, [buy.open()], each(:wait, :until(5), :offer_to_end))
   expect kernel.interrupt(clerk)
@@ -105,7 +105,7 @@ test "an interrupted server accepts nobody on its old conditions" {
 unique type Voucher { code: Text }
 
 test "a value that can't be copied makes the round trip" {
-  var kernel = Kernel<Voucher>(2, 1)
+  var kernel = Kernel<Voucher>(max_tasks: 2, max_entries: 1)
   server = kernel.spawn()
   entry = kernel.add_entry(server)
   kernel.call(kernel.spawn(), entry, Voucher { code: "A" })

@@ -1,7 +1,7 @@
 // What a refused task is told, in words.
-import rendezvous { Kernel, Refusal }
+import rendezvous { Refusal }
 import ../script { Accept, Call, Script, run }
-import ./shop { Shop, events, open_shop }
+import ./shop { Shop, events, open_shop, shop_kernel }
 
 const half_served =
   "a task can't finish, or retire an entry, if that would leave a call half served"
@@ -15,7 +15,7 @@ fn reason(request: fn() fails Refusal) -> Text {
 }
 
 test "a server that retires its entries is given the right reasons" {
-  var kernel = Kernel<Text>(4, 2)
+  var kernel = shop_kernel()
   Shop { clerk, buy, sell, ann, .. } = open_shop(edit kernel)
   kernel.call(ann, sell, "1")
   kernel.select(clerk, [sell.open()])
@@ -51,7 +51,7 @@ type Loss = retired | record_reused | server_finished | server_told | server_shu
 type Use = select | retire | forward
 
 test "however an entry was lost, each request that names it says so" {
-  var kernel = Kernel<Text>(5, 3)
+  var kernel = shop_kernel(spare_tasks: 1, spare_entries: 1)
   Shop { clerk, buy, sell, ann, bob, .. } = open_shop(edit kernel)
   kernel.call(ann, buy, "1")
   kernel.select(clerk, [buy.open()])
@@ -85,7 +85,7 @@ test "however an entry was lost, each request that names it says so" {
 }
 
 test "wherever a call is half served, each request that would strand it says so" {
-  var kernel = Kernel<Text>(4, 2)
+  var kernel = shop_kernel()
   Shop { clerk, buy, sell, ann, .. } = open_shop(edit kernel)
   kernel.call(ann, buy, "1")
   kernel.select(clerk, [buy.open()])

@@ -1,8 +1,8 @@
 import rendezvous { Kernel }
-import ./shop { Shop, events, open_shop }
+import ./shop { Shop, events, open_shop, shop_kernel }
 
 test "a retired entry makes room for another, which its handle doesn't reach" {
-  var kernel = Kernel<Text>(3, 1)
+  var kernel = Kernel<Text>(max_tasks: 3, max_entries: 1)
   server = kernel.spawn()
   heir = kernel.spawn()
   caller = kernel.spawn()
@@ -24,7 +24,7 @@ test "a retired entry makes room for another, which its handle doesn't reach" {
 }
 
 test "a retired entry's callers are turned away in order, and those at another stay" {
-  var kernel = Kernel<Text>(4, 2)
+  var kernel = shop_kernel()
   Shop { clerk, buy, sell, ann, bob, cat } = open_shop(edit kernel)
   kernel.call(ann, buy, "1", until: 5)
   kernel.call(bob, sell, "2")
@@ -42,7 +42,7 @@ test "a retired entry's callers are turned away in order, and those at another s
 }
 
 test "only a running task can retire an entry, and only one that it still has" {
-  var kernel = Kernel<Text>(4, 2)
+  var kernel = shop_kernel()
   Shop { clerk, buy, ann, bob, .. } = open_shop(edit kernel)
   kernel.call(ann, buy, "1")
   expect kernel.retire_entry(bob, buy) fails :not_own_entry
@@ -62,7 +62,7 @@ test "only a running task can retire an entry, and only one that it still has" {
 }
 
 test "a marked server isn't told by retiring an entry" {
-  var kernel = Kernel<Text>(4, 2)
+  var kernel = shop_kernel()
   Shop { clerk, buy, sell, ann, bob, .. } = open_shop(edit kernel)
   kernel.call(ann, buy, "1")
   kernel.call(bob, sell, "2")
@@ -77,7 +77,7 @@ test "a marked server isn't told by retiring an entry" {
 }
 
 test "an entry is retired from the middle of its server's, and the others keep their order" {
-  var kernel = Kernel<Text>(4, 3)
+  var kernel = shop_kernel(spare_entries: 1)
   Shop { clerk, buy, sell, ann, bob, cat } = open_shop(edit kernel)
   wrap = kernel.add_entry(clerk)
   kernel.retire_entry(clerk, sell)
@@ -96,7 +96,7 @@ test "an entry is retired from the middle of its server's, and the others keep t
 }
 
 test "an entry can't be retired while a forwarded caller waits there, but another can" {
-  var kernel = Kernel<Text>(4, 2)
+  var kernel = shop_kernel()
   Shop { clerk, buy, sell, ann, bob, cat } = open_shop(edit kernel)
   kernel.call(bob, sell, "b")
   kernel.call(ann, buy, "a")
@@ -123,7 +123,7 @@ test "an entry can't be retired while a forwarded caller waits there, but anothe
 }
 
 test "a meeting outlasts its entry, even once another server has that record" {
-  var kernel = Kernel<Text>(4, 2)
+  var kernel = shop_kernel()
   Shop { clerk, buy, ann, bob, .. } = open_shop(edit kernel)
   kernel.call(ann, buy, "a")
   kernel.select(clerk, [buy.open()])

@@ -4,6 +4,11 @@ import rendezvous { Cause, Entry, Kernel, Task }
 
 pub data Shop { clerk: Task, buy: Entry, sell: Entry, ann: Task, bob: Task, cat: Task }
 
+// A kernel that the shop's four tasks and two entries fill, unless it's given room to spare.
+pub fn shop_kernel(spare_tasks: u32 = 0, spare_entries: u32 = 0) -> Kernel<Text> {
+  Kernel(max_tasks: 4 + spare_tasks, max_entries: 2 + spare_entries)
+}
+
 pub fn open_shop(edit kernel: Kernel<Text>) -> Shop {
   clerk = kernel.spawn()
   Shop {

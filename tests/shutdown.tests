@@ -10,7 +10,7 @@ fn idle_server(edit kernel: Kernel<Text>, parent: Task, is_open: Bool = true) ->
 }
 
 test "servers end together once the parent and its other child have finished, in either order" {
-  var kernel = Kernel<Text>(4, 2)
+  var kernel = Kernel<Text>(max_tasks: 4, max_entries: 2)
   parent = kernel.spawn()
   (first, _) = idle_server(edit kernel, parent)
   worker = kernel.spawn(parent)
@@ -26,7 +26,7 @@ test "servers end together once the parent and its other child have finished, in
 }
 
 test "a call takes back a server's offer, until it offers again" {
-  var kernel = Kernel<Text>(4, 2)
+  var kernel = Kernel<Text>(max_tasks: 4, max_entries: 2)
   parent = kernel.spawn()
   outsider = kernel.spawn()
   (first, entry) = idle_server(edit kernel, parent)
@@ -41,7 +41,7 @@ test "a call takes back a server's offer, until it offers again" {
 }
 
 test "a finished child's child could still call, so the server waits for it" {
-  var kernel = Kernel<Text>(4, 1)
+  var kernel = Kernel<Text>(max_tasks: 4, max_entries: 1)
   parent = kernel.spawn()
   (server, _) = idle_server(edit kernel, parent)
   child = kernel.spawn(parent)
@@ -54,7 +54,7 @@ test "a finished child's child could still call, so the server waits for it" {
 }
 
 test "a server's own servers end after it does, and not while it only offers to" {
-  var kernel = Kernel<Text>(3, 1)
+  var kernel = Kernel<Text>(max_tasks: 3, max_entries: 1)
   top = kernel.spawn()
   middle = kernel.spawn(top)
   (bottom, _) = idle_server(edit kernel, middle)
@@ -65,7 +65,7 @@ test "a server's own servers end after it does, and not while it only offers to"
 }
 
 test "an outsider at a closed entry is turned away by a shutdown" {
-  var kernel = Kernel<Text>(3, 1)
+  var kernel = Kernel<Text>(max_tasks: 3, max_entries: 1)
   parent = kernel.spawn()
   outsider = kernel.spawn()
   (server, entry) = idle_server(edit kernel, parent, is_open: false)
@@ -75,7 +75,7 @@ test "an outsider at a closed entry is turned away by a shutdown" {
 }
 
 test "a forwarded caller at a closed entry holds off a shutdown" {
-  var kernel = Kernel<Text>(4, 2)
+  var kernel = Kernel<Text>(max_tasks: 4, max_entries: 2)
   parent = kernel.spawn()
   outsider = kernel.spawn()
   (front, door) = idle_server(edit kernel, parent)
