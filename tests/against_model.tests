@@ -33,54 +33,63 @@ table Request  | weight: F64 {
 
 test "the kernel does just what the plain model does" (seed: u64) {
   set_time_limit(120s)
-  var pair = Pair { rng: random.new(seed), kernel: Kernel(max_tasks, max_entries) }
+  var pair = Pair(seed)
   var weights = Request.all.map(request => request.weight * (0.5 + pair.rng.float()))
   weights[Int(Request.cancel)] *= each(0.0, 1.0)
   weights[Int(Request.retire_entry)] *= each(0.0, 1.0)
   pair.spawn(none)
-  for _ in 0..300 {
-    request = Request.all[pair.rng.weighted(weights) else panic("the weights are positive")]
-    pair.make(request, pair.pick_task())
-    pair.model.apply_rules()
-    pair.compare_queries()
-  }
-
-  while pair.next() {}
+  pair.play(requests: 300, max_events: 0, choose: (edit rng, _task) => {
+    Request.all[rng.weighted(weights) else panic("the weights are positive")]
+  })
 }
 
 // In the test above, a forwarded caller seldom waits at a running server. Here the first two tasks
 // only serve and the rest only call, so entries are retired in meetings and with mixed queues.
 test "lasting servers retire their entries just as in the plain model" (seed: u64) {
   set_time_limit(120s)
-  var pair = Pair { rng: random.new(seed), kernel: Kernel(max_tasks, max_entries) }
+  var pair = Pair(seed)
   for _ in 0..max_tasks { pair.spawn(none) }
   serving: List<Request> = [:add_entry, :retire_entry, :select, :reply, :forward, :advance]
-  for _ in 0..300 {
-    task = pair.pick_task()
-    request: Request = if task < 2 { serving[pair.rng.below(serving.size)] } else { :call }
-    pair.make(request, task)
-    pair.model.apply_rules()
-    pair.compare_queries()
-    if pair.rng.chance(0.8) { _ = pair.next() }
-  }
-
-  while pair.next() {}
+  pair.play(requests: 300, max_events: 1, choose: (edit rng, task) => {
+    if task < 2 { serving[rng.below(serving.size)] } else { :call }
+  })
 }
 
 // Here a family is cancelled again and again while its members come and go.
 test "a changing family is cancelled just as in the plain model" (seed: u64) {
   set_time_limit(120s)
-  var pair = Pair { rng: random.new(seed), kernel: Kernel(max_tasks, max_entries) }
+  var pair = Pair(seed)
   pair.spawn(none)
   requests: List<Request> = [:spawn, :spawn, :cancel, :select, :interrupt, :finish, :add_entry]
-  for _ in 0..150 {
-    pair.make(requests[pair.rng.below(requests.size)], pair.pick_task())
-    pair.model.apply_rules()
-    pair.compare_queries()
-    while pair.rng.chance(0.8) and pair.next() {}
+  pair.play(requests: 150, max_events: max_tasks, choose: (edit rng, _task) => {
+    requests[rng.below(requests.size)]
+  })
+}
+
+fn Pair.new(seed: u64) -> Pair {
+  Pair { rng: random.new(seed), kernel: Kernel(max_tasks, max_entries) }
+}
+
+// Has random tasks make the requests that are chosen for them. Up to `max_events` events are
+// collected after each request, and the rest at the end. A task has at most one waiting.
+fn Pair.play(
+  edit self,
+  requests: Int,
+  max_events: Int,
+  choose: fn(edit random.Rng, Int) -> Request,
+) {
+  for _ in 0..requests {
+    task = @pick_task()
+    request = choose(edit @rng, task)
+    @make(request, task)
+    @model.apply_rules()
+    @compare_queries()
+    for _ in 0..max_events {
+      if not (@rng.chance(0.8) and @next()) { break }
+    }
   }
 
-  while pair.next() {}
+  while @next() {}
 }
 
 fn Pair.make(edit self, request: Request, task: Int) {
