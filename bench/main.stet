@@ -1,8 +1,35 @@
-// Times the kernel on a few loads, and panics if one gives a wrong answer. The argument is how many
-// tasks there are in a crowd.
+// Times each of the loads that `main` lists, and panics if one gives a wrong answer. The argument
+// is their size, which is how many tasks there are in a crowd or how many rounds there are in a
+// loop.
 import random
 import rendezvous { Entry, Event, Kernel, Refusal, Task }
 import ../script { Call, Script }
+
+// Where each new member of a family finds its parent. In a line that's the member before it, and in
+// a fan it's the first. The deep and wide shapes are ragged versions of those two.
+type Shape = line | fan | deep | wide | bushy | comb
+
+// One end of a line.
+type End = top | bottom
+
+// Returns the members in the order that they were spawned, so the top comes first.
+fn spawn_family(edit kernel: Kernel<Int>, members: Int, shape: Shape) -> List<Task> {
+  var rng = random.new(2), family: List<Task> = [kernel.spawn()]
+  for at in 1..members {
+    parent = match shape {
+      :line => at - 1
+      :fan => 0
+      :deep => at - 1 - rng.below(min(at, 3))
+      :wide => rng.below(min(at, 3))
+      :bushy => rng.below(at)
+      :comb => (at - 1) / 100 * 100
+    }
+
+    family.push(kernel.spawn(family[parent]))
+  }
+
+  family
+}
 
 // One caller and one server, over and over.
 fn ping_pong(edit kernel: Kernel<Int>, rounds: Int) {
@@ -39,29 +66,22 @@ fn timed_crowd(edit kernel: Kernel<Int>, callers: Int) {
   }
 }
 
-// A crowd of servers offer to end, either as siblings or as one line of descendants.
-fn shutdown(edit kernel: Kernel<Int>, servers: Int, is_deep: Bool) {
-  top = kernel.spawn()
-  var server = kernel.spawn(top)
-  for _ in 1..servers {
-    next = kernel.spawn(if is_deep { server } else { top })
+// A family's top finishes, and all the others offer to end.
+fn shutdown(edit kernel: Kernel<Int>, servers: Int, shape: Shape) {
+  family = spawn_family(edit kernel, servers + 1, shape)
+  for server in family[1..servers] {
     kernel.select(server, [kernel.add_entry(server).open()], :offer_to_end)
-    server = next
   }
 
-  kernel.finish(top)
+  kernel.finish(family[0])
   insist(kernel.next() is none)
-  kernel.select(server, [], :offer_to_end)
+  kernel.select(family[servers], [], :offer_to_end)
   for _ in 0..servers { insist(kernel.next()?.cause is some(:shut_down(_))) }
 }
 
-// A crowd of sleepers are cancelled at once, either as siblings or as one line of descendants.
-fn cancel_crowd(edit kernel: Kernel<Int>, sleepers: Int, is_deep: Bool) {
-  var tasks: List<Task> = [kernel.spawn()]
-  for at in 1..sleepers {
-    tasks.push(kernel.spawn(tasks[if is_deep { at - 1 } else { 0 }]))
-  }
-
+// A line or a fan of sleepers are cancelled at once.
+fn cancel_crowd(edit kernel: Kernel<Int>, sleepers: Int, shape: Shape) {
+  tasks = spawn_family(edit kernel, sleepers, shape)
   for task in tasks { kernel.sleep(task, 9) }
 
   kernel.cancel(tasks[0])
@@ -76,9 +96,7 @@ fn cancel_crowd(edit kernel: Kernel<Int>, sleepers: Int, is_deep: Bool) {
 // others the kernel has. Each turns away the same caller.
 fn cancel_each(edit kernel: Kernel<Int>, servers: Int) {
   caller = kernel.spawn()
-  var line: List<Task> = [kernel.spawn()]
-  for at in 1..servers { line.push(kernel.spawn(line[at - 1])) }
-
+  line = spawn_family(edit kernel, servers, :line)
   for server in reverse line {
     kernel.call(caller, kernel.add_entry(server), 1)
     kernel.sleep(server, 9)
@@ -89,15 +107,14 @@ fn cancel_each(edit kernel: Kernel<Int>, servers: Int) {
 }
 
 // Each of a line of sleepers is cancelled in turn, from one end or the other.
-fn cancel_line(edit kernel: Kernel<Int>, sleepers: Int, is_from_top: Bool) {
-  var line: List<Task> = [kernel.spawn()]
-  for at in 1..sleepers { line.push(kernel.spawn(line[at - 1])) }
+fn cancel_line(edit kernel: Kernel<Int>, sleepers: Int, start: End) {
+  var line = spawn_family(edit kernel, sleepers, :line)
   for task in line { kernel.sleep(task, 9) }
 
-  if not is_from_top { line.reverse() }
+  if start is :bottom { line.reverse() }
   for at, target in line {
     kernel.cancel(target)
-    told = if not is_from_top { line[at..at + 1] } else if at == 0 { line[..] } else { line[..0] }
+    told = if start is :bottom { line[at..at + 1] } else if at == 0 { line[..] } else { line[..0] }
     for task in told {
       insist(kernel.next() == Event { task, cause: :cancelled(none) })
     }
@@ -106,25 +123,11 @@ fn cancel_line(edit kernel: Kernel<Int>, sleepers: Int, is_from_top: Bool) {
   }
 }
 
-// Where a new member of a family finds its parent.
-type Shape = deep | wide | bushy | comb
-
 // A random family is cancelled at each of its members in a random order, and often at the top. Some
 // of them are running or have finished, and each sleeper is told once.
 fn cancel_at_random(edit kernel: Kernel<Int>, members: Int, shape: Shape) {
-  var rng = random.new(1), family: List<Task> = [kernel.spawn()], untold = 0
+  var rng = random.new(1), family = spawn_family(edit kernel, members, shape), untold = 0
   top = family[0]
-  for at in 1..members {
-    parent = match shape {
-      :deep => at - 1 - rng.below(min(at, 3))
-      :wide => rng.below(min(at, 3))
-      :bushy => rng.below(at)
-      :comb => (at - 1) / 100 * 100
-    }
-
-    family.push(kernel.spawn(family[parent]))
-  }
-
   rng.shuffle(edit family)
   for task in family {
     match rng.below(4) {
@@ -149,15 +152,12 @@ fn cancel_at_random(edit kernel: Kernel<Int>, members: Int, shape: Shape) {
   insist(untold == 0 and kernel.next_deadline() is none)
 }
 
-// Short-lived tasks are spawned and cancelled, either beside a long line that has been cancelled or
-// at the end of it. Neither request may walk the line each time.
-fn cancel_newcomers(edit kernel: Kernel<Int>, rounds: Int, is_at_end: Bool) {
-  top = kernel.spawn()
-  var last = top
-  for _ in 1..rounds { last = kernel.spawn(last) }
-
-  parent = if is_at_end { last } else { top }
-  kernel.cancel(top)
+// Short-lived tasks are spawned and cancelled, as children of one end of a long line that has been
+// cancelled. Neither request may walk the line each time.
+fn cancel_newcomers(edit kernel: Kernel<Int>, rounds: Int, end: End) {
+  line = spawn_family(edit kernel, rounds, :line)
+  parent = if end is :top { line[0] } else { line[rounds - 1] }
+  kernel.cancel(line[0])
   kernel.sleep(parent, 9)
   insist(kernel.next()?.task == parent)
   for _ in 0..rounds {
@@ -180,7 +180,6 @@ fn cancel_group(workers: Int) {
 
 // A server opens an entry for each session, in a kernel that has room for only one.
 fn sessions(edit kernel: Kernel<Int>, rounds: Int) {
-  kernel = Kernel(max_tasks: 2, max_entries: 1)
   server = kernel.spawn()
   caller = kernel.spawn()
   for round in 0..rounds {
@@ -198,10 +197,10 @@ fn sessions(edit kernel: Kernel<Int>, rounds: Int) {
 
 // A crowd wait either at one entry or at one each. Their server retires its entries in a random
 // order, which has to be quick however many others it has.
-fn retire_crowd(edit kernel: Kernel<Int>, callers: Int, is_one_queue: Bool) {
+fn retire_crowd(edit kernel: Kernel<Int>, callers: Int, queues: Int) {
   server = kernel.spawn()
   var entries = List<Entry>(), rng = random.new(1)
-  for _ in 0..if is_one_queue { 1 } else { callers } { entries.push(kernel.add_entry(server)) }
+  for _ in 0..queues { entries.push(kernel.add_entry(server)) }
   rng.shuffle(edit entries)
   for number in 0..callers {
     kernel.call(kernel.spawn(), entries[number % entries.size], number, until: 9)
@@ -215,7 +214,6 @@ fn retire_crowd(edit kernel: Kernel<Int>, callers: Int, is_one_queue: Bool) {
 // A crowd wait at an entry, with a forwarded caller behind them. Their server asks to retire the
 // entry, and serves one caller each time that it's refused.
 fn drain(edit kernel: Kernel<Int>, callers: Int) {
-  kernel = Kernel(max_tasks: u32(callers + 2), max_entries: 2)
   server = kernel.spawn()
   (door, side) = (kernel.add_entry(server), kernel.add_entry(server))
   for number in 0..callers { kernel.call(kernel.spawn(), door, number) }
@@ -282,12 +280,20 @@ fn insist(is_right: Bool) {
   if not is_right { panic("the kernel gave a wrong answer") }
 }
 
-fn time<E>(name: Str, size: u32, load: fn(edit Kernel<Int>) fails E) fails E {
-  var kernel = Kernel<Int>(size + 1, size)
+fn time<E>(name: Str, size: u32, load: fn() fails E) fails E {
   start = Clock.monotonic()
-  load(edit kernel)
+  load()
   nanoseconds = (Clock.monotonic() - start).float_seconds() * 1e9 / F64(size)
   Console.print("{name}: {nanoseconds.to_fixed(0)} ns each")
+}
+
+// A load's size, and the room that it needs in its kernel.
+type Setup { size: u32, max_tasks: u32, max_entries: u32 }
+
+// Gives the load a new kernel, which is made before the timing starts.
+fn Setup.run<E>(self, name: Str, load: fn(edit Kernel<Int>) fails E) fails E {
+  var kernel = Kernel<Int>(@max_tasks, @max_entries)
+  time(name, @size, () => load(edit kernel))
 }
 
 fn main() -> u8 {
@@ -300,30 +306,33 @@ fn main() -> u8 {
     }
   }
 
-  time("calls between two tasks", size, (edit kernel) => ping_pong(edit kernel, size))
-  time("timed calls in one crowd", size, (edit kernel) => timed_crowd(edit kernel, size))
-  time("servers in a wide family", size, (edit kernel) => shutdown(edit kernel, size, false))
-  time("servers in a deep family", size, (edit kernel) => shutdown(edit kernel, size, true))
-  time("cancelled in a wide family", size, (edit kernel) => cancel_crowd(edit kernel, size, false))
-  time("cancelled in a deep family", size, (edit kernel) => cancel_crowd(edit kernel, size, true))
-  time("cancelled one by one", size, (edit kernel) => cancel_each(edit kernel, size))
-  time("cancelled from the top", size, (edit kernel) => cancel_line(edit kernel, size, true))
-  time("cancelled from the bottom", size, (edit kernel) => cancel_line(edit kernel, size, false))
-  for shape in Shape.all {
-    time(
-      "cancelled at random, {shape}",
-      size,
-      (edit kernel) => cancel_at_random(edit kernel, size, shape),
-    )
+  crowd = Setup { size, max_tasks: size + 1, max_entries: size }
+  pair = Setup { size, max_tasks: 2, max_entries: 1 }
+  queue = Setup { size, max_tasks: size + 2, max_entries: 2 }
+
+  crowd.run("calls between two tasks", (edit kernel) => ping_pong(edit kernel, size))
+  crowd.run("timed calls in one crowd", (edit kernel) => timed_crowd(edit kernel, size))
+  crowd.run("servers in a wide family", (edit kernel) => shutdown(edit kernel, size, :fan))
+  crowd.run("servers in a deep family", (edit kernel) => shutdown(edit kernel, size, :line))
+
+  crowd.run("cancelled in a wide family", (edit kernel) => cancel_crowd(edit kernel, size, :fan))
+  crowd.run("cancelled in a deep family", (edit kernel) => cancel_crowd(edit kernel, size, :line))
+  crowd.run("cancelled one by one", (edit kernel) => cancel_each(edit kernel, size))
+  crowd.run("cancelled from the top", (edit kernel) => cancel_line(edit kernel, size, :top))
+  crowd.run("cancelled from the bottom", (edit kernel) => cancel_line(edit kernel, size, :bottom))
+  for shape in [Shape.deep, :wide, :bushy, :comb] {
+    name = "cancelled at random, {shape}"
+    crowd.run(name, (edit kernel) => cancel_at_random(edit kernel, size, shape))
   }
 
-  time("newcomers beside a line", size, (edit kernel) => cancel_newcomers(edit kernel, size, false))
-  time("newcomers below a line", size, (edit kernel) => cancel_newcomers(edit kernel, size, true))
-  time("scripts that cancel their group", size, (edit _kernel) => cancel_group(size))
-  time("sessions with one entry", size, (edit kernel) => sessions(edit kernel, size))
-  time("sent home from one entry", size, (edit kernel) => retire_crowd(edit kernel, size, true))
-  time("retired one by one", size, (edit kernel) => retire_crowd(edit kernel, size, false))
-  time("served before a retire", size, (edit kernel) => drain(edit kernel, size))
-  time("rounds of ten refusals", size, (edit kernel) => refusals(edit kernel, size))
+  crowd.run("newcomers beside a line", (edit kernel) => cancel_newcomers(edit kernel, size, :top))
+  crowd.run("newcomers below a line", (edit kernel) => cancel_newcomers(edit kernel, size, :bottom))
+  time("scripts that cancel their group", size, () => cancel_group(size))
+
+  pair.run("sessions with one entry", (edit kernel) => sessions(edit kernel, size))
+  crowd.run("sent home from one entry", (edit kernel) => retire_crowd(edit kernel, size, queues: 1))
+  crowd.run("retired one by one", (edit kernel) => retire_crowd(edit kernel, size, queues: size))
+  queue.run("served before a retire", (edit kernel) => drain(edit kernel, size))
+  crowd.run("rounds of ten refusals", (edit kernel) => refusals(edit kernel, size))
   0
 }
