@@ -21,7 +21,6 @@ README.md explains the words that are used here, and gives the rules that these 
 - A deadline wins a tie: a call that's due at tick 5 is withdrawn before a server that wakes at 5 can accept it. Equal deadlines run out in the order that the waits began.
 - A select whose entries are all closed is refused, unless it has a deadline or offers to end.
 - A server that's held back calls, sleeps and selects as usual, but it may not finish, and its offer to end doesn't count.
-- A task may call a server from outside that server's family, but doesn't keep it from ending. Its call is then turned away untouched.
 - A server that's shut down keeps its record until its event is collected.
 
 ### Cancelling
@@ -45,4 +44,4 @@ README.md explains the words that are used here, and gives the rules that these 
 - Cancelling an unknown task, or a select anywhere in cleanup, is a mistake that's found before the run.
 - A server that runs out of steps while a forwarded caller waits for it stops the whole run, with a `refused` ending.
 - An overflow stops a run, unless it's on the right of a `both` or an `either` that the left side settles.
-- If tasks would wait forever, the report names them.
+- If tasks would wait forever, the report names each of them.
