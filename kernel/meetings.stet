@@ -84,7 +84,7 @@ pub fn Kernel.call(edit self, caller: Task, entry: Entry, take value: Value, unt
   if @tasks[slot].check_due_to_be_told() {
     @tell_instead(slot, :call_cancelled)
   } else if not @is_callable(entry) {
-    @wake(slot, :turned_away)
+    @turn_away(slot)
   } else if @check_open(entry.slot) {
     prove @is_open(entry.slot)
     @meet(slot, entry.slot)
@@ -545,6 +545,18 @@ fn Kernel.check_open(self, entry: Slot) -> Bool {
 
   server = @tasks[@entries[entry].server]
   server.is_selecting() and server.ticket == @entries[entry].opened_by
+}
+
+// Answers a call to an entry that has gone.
+fn Kernel.turn_away(edit self, caller: Slot) {
+  spec may_answer = (old self).is_sound() and (old self).task(caller).state is :running
+
+  claim if may_answer { @is_sound() } by { sound_by_parts(self) }
+  claim if may_answer {
+    @differs_at(old self, caller, caller) and @task(caller).state is :ready(:turned_away)
+  }
+
+  @wake(caller, :turned_away)
 }
 
 fn Kernel.enqueue(edit self, caller: Slot, entry: Slot) {
