@@ -37,16 +37,14 @@ spec fn Kernel.has_swept_up_to(self, start: Kernel<Value>, top: Slot, at: Slot?)
     }
 }
 
-// Whether one more task is swept, and has no entries left if it's being told.
-spec fn Kernel.has_swept_just(self, before: Kernel<Value>, swept: Slot) -> Bool {
+// Whether this task has no entries left if it's being told, and no more tasks are swept.
+spec fn Kernel.has_closed_if_told(self, before: Kernel<Value>, server: Slot) -> Bool {
   @is_sound_but_for_entries()
     and @differs_in_closing(before, :sweep)
-    and (every slot: Slot {
-      @task(slot).is_swept == (slot == swept or before.task(slot).is_swept)
-    })
+    and (every slot: Slot { @task(slot).is_swept == before.task(slot).is_swept })
     and every entry: Slot {
-      if @entry(entry).is_in_use() and before.task(swept).is_being_told() {
-        @entry(entry).server != swept
+      if @entry(entry).is_in_use() and before.task(server).is_being_told() {
+        @entry(entry).server != server
       }
     }
 }
@@ -56,25 +54,36 @@ proof fn sweep_begins<Value: Owned>(start: Kernel<Value>, top: Slot) {
   claim start.has_swept_up_to(start, top, top)
 }
 
+// One pass of a sweep closes a task's entries, finds the next task, and then sets `is_swept`.
 proof fn sweep_goes_on<Value: Owned>(
   start: Kernel<Value>,
   before: Kernel<Value>,
+  closed: Kernel<Value>,
   after: Kernel<Value>,
   top: Slot,
   slot: Slot,
   next: Slot?,
 ) {
   require start.may_sweep(top), before.has_swept_up_to(start, top, slot)
-  require after.has_swept_just(before, slot)
-  require if before.may_walk(slot, top) { before.is_next_in_walk(next, slot, top) }
+  require closed.has_closed_if_told(before, slot)
+  require if closed.may_walk(slot, top) { closed.is_next_in_walk(next, slot, top) }
+  require after.differs_in_sweeps(closed)
+  require every each: Slot {
+    after.task(each).is_swept == (each == slot or closed.task(each).is_swept)
+  }
+
   claim after.has_swept_up_to(start, top, next)
 
-  closings_add_up(start, before, after, :sweep, :sweep)
+  sweeps_change_nothing(closed, after)
+  closings_add_up(start, before, closed, :sweep, :sweep)
+  closings_add_up(start, closed, after, :sweep, :sweep)
+  prove before.has_same_families(start)
   families_are_walkable(start)
   walks_agree(before, start, top)
+  walks_agree(closed, start, top)
   walks_agree(after, start, top)
   swept_branches_are_whole(start)
-  prove before.is_next_in_walk(next, slot, top)
+  prove closed.is_next_in_walk(next, slot, top)
   prove after.lost_entries_await_sweep(top)
 }
 
